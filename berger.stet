@@ -9,6 +9,7 @@
 pub module
 
 import ./codes/bits
+import ./codes/modular
 
 // 8 GiB, far beyond the memories that these codes are for.
 pub const max_data_bits = 1 << 36
@@ -19,11 +20,21 @@ const max_check_bits = 37
 pub type DataBits = Int where 1 <= it <= max_data_bits
 pub type CheckBits = Int where 1 <= it <= max_check_bits
 
+pub type Code = full | modular
+
+// The interrupted writes that never pass as whole: all of them, or those that missed at most so
+// many bits. Missed check bits count too.
+pub type Guarantee = every_tear | up_to(Size)
+
 pub type Label = blank | whole | torn
 
 // The shape of a record. It isn't stored in the record, so a writer and its readers must agree on
 // it.
-pub type Layout { pub readonly data_bits: DataBits, pub readonly check_bits: CheckBits }
+pub type Layout {
+  pub readonly code: Code,
+  pub readonly data_bits: DataBits,
+  pub readonly check_bits: CheckBits,
+}
 
 // The data, or a record, isn't as many bytes long as the layout calls for.
 pub data WrongSize { expected: Size, actual: Size }
@@ -58,7 +69,20 @@ Unreadable is Shown {
 // A Berger code: the data, and then the number of its zeros. It catches every tear, since a missed
 // bit can only take a zero from the data, or make the stored count larger.
 pub fn Layout.full(data_bits: DataBits) -> Layout {
-  Layout { data_bits, check_bits: u64(data_bits).bit_width() }
+  Layout { code: :full, data_bits, check_bits: u64(data_bits).bit_width() }
+}
+
+// A Bose-Lin code: the data, and then a count of its zeros that wraps around. A tear that's larger
+// than the layout's guarantee may pass as whole.
+pub fn Layout.modular(data_bits: DataBits, check_bits: CheckBits) -> Layout {
+  Layout { code: :modular, data_bits, check_bits }
+}
+
+pub fn Layout.guarantee(self) -> Guarantee {
+  match @code {
+    :full => :every_tear
+    :modular => :up_to(modular.missed_bits_caught(@check_bits))
+  }
 }
 
 // The number of bytes that hold the data.
@@ -126,7 +150,10 @@ fn Layout.trailer_bits(self) -> Size { 8 * @record_size() - @data_bits }
 // Returns the trailer of a whole record in which this many zeros were counted.
 inline fn Layout.trailer_for(self, zeros: Size) -> u64 {
   padding = bits.low_mask(@trailer_bits()) - bits.low_mask(@check_bits)
-  padding + u64(zeros)
+  match @code {
+    :full => padding + u64(zeros)
+    :modular => padding + modular.check_for(zeros, @check_bits)
+  }
 }
 
 inline fn check_size(bytes: [u8], expected: Size) {
