@@ -1,0 +1,112 @@
+// Balanced words, in which half of the bits are zeros, rounding down. A tear leaves too few.
+//
+// The data is a little-endian number, and an arithmetic coder turns it into a word. At each bit,
+// the numbers that are still possible are split between a zero and a one, in proportion to how many
+// of each are left to place. That takes linear time and no table, whatever the word's length.
+
+// The coder works on the top of the number, and takes in another byte when its range is below this.
+const min_range: u64 = 1 << 56
+
+// Returns how many bits longer than its data a word has to be.
+pub fn extra_bits(data_bits: Size) -> Size {
+  require data_bits <= 1 << 36
+  claim 1 <= result <= 19
+
+  var extra = 1
+  while data_bits + extra > longest_word(extra) {
+    invariant 1 <= extra <= 19
+    decreases 19 - extra
+
+    extra += 1
+  }
+
+  extra
+}
+
+// About one in sqrt(pi * (m + 1/4)) of the words of 2m bits is balanced, so m can be as large as
+// 4^extra / pi - 1/4. Taking pi as 22/7 gives the exact limit for up to six extra bits. It also
+// leaves 0.02% of a long word's patterns unused, and the coder needs that margin: its rounding
+// wastes a share of at most 2n * ln(n) / min_range of them, which is 0.005% at n = 2^36 bits.
+fn longest_word(extra: Int) -> Size {
+  require 1 <= extra <= 19
+
+  2 * ((14 * (1 << (2 * extra)) - 11) / 44)
+}
+
+// Fills `word` with the balanced word for the data, padded with ones.
+pub fn encode(data: [u8], data_bits: Size, edit word: [u8], word_bits: Size) {
+  require data_bits >= 1, data.size == (data_bits + 7) / 8, word.size == (word_bits + 7) / 8
+
+  // `range` numbers are still possible, and the data is the one at `offset` among them. Both leave
+  // out the data's lowest `low_size` bytes.
+  var low_size: Size = data.size - 1
+  var range = u64(1) << (data_bits - 8 * low_size), offset = u64(data[low_size])
+  var zeros_left = u64(word_bits / 2)
+  word.fill(0xff)
+  for at in 0..word_bits {
+    while range < min_range and low_size > 0 {
+      low_size -= 1
+      range <<= 8
+      offset = (offset << 8) | data[low_size]
+    }
+
+    split = share(range, zeros_left, u64(word_bits - at))
+    is_zero = offset < split
+    word[at / 8] ^= u8(is_zero) << (at % 8)
+    offset -= choose(is_zero, 0, split)
+    range = choose(is_zero, split, range - split)
+    zeros_left -= u64(is_zero)
+  }
+
+  if range != 1 or low_size > 0 { panic("the word is too short to tell all data apart") }
+}
+
+// Recovers the data from a balanced word. There are more such words than values of the data, and
+// for one that encode never makes, this returns false and leaves rubbish in `data`.
+pub fn decode(word: [u8], word_bits: Size, edit data: [u8], data_bits: Size) -> Bool {
+  require data_bits >= 1, data.size == (data_bits + 7) / 8, word.size == (word_bits + 7) / 8
+
+  // The data is the sum of the splits that encode skipped. `skipped` has those not yet added to it.
+  var low_size: Size = data.size - 1
+  var range = u64(1) << (data_bits - 8 * low_size), skipped = u64(0)
+  var zeros_left = u64(word_bits / 2)
+  data.fill(0)
+  for at in 0..word_bits {
+    while range < min_range and low_size > 0 {
+      add(edit data[low_size..], skipped)
+      skipped = 0
+      low_size -= 1
+      range <<= 8
+    }
+
+    split = share(range, zeros_left, u64(word_bits - at))
+    is_zero = (word[at / 8] >> (at % 8)) & 1 == 0
+    skipped += choose(is_zero, 0, split)
+    range = choose(is_zero, split, range - split)
+    zeros_left -= u64(is_zero)
+  }
+
+  add(edit data[low_size..], skipped)
+  range > 0
+}
+
+// Returns range * part / whole, rounded down.
+inline fn share(range: u64, part: u64, whole: u64) -> u64 {
+  range.mul_high(part).div_wide(range *% part, whole).0
+}
+
+// An `if` on a word's bits would be mispredicted half of the time.
+inline fn choose(condition: Bool, if_true: u64, if_false: u64) -> u64 {
+  if_false ^ ((if_true ^ if_false) & (u64(0) -% u64(condition)))
+}
+
+// Adds to a little-endian number that has room for the sum.
+inline fn add(edit number: [u8], amount: u64) {
+  var carry = amount, at: Size = 0
+  while carry > 0 {
+    sum = (carry & 0xff) + number[at]
+    number[at] = u8.wrap(sum)
+    carry = (carry >> 8) + (sum >> 8)
+    at += 1
+  }
+}
