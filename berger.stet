@@ -4,10 +4,12 @@
 // should have zeros, and never the reverse, which a count of the zeros can reveal.
 //
 // Bit i of a record is bit i % 8 of its byte i / 8. A record has its data bits, then its check
-// bits, and then ones to the end of its last byte.
+// bits, and then ones to the end of its last byte. In a balanced word, the data and the check are
+// mixed together.
 
 pub module
 
+import ./codes/balanced
 import ./codes/bits
 import ./codes/modular
 
@@ -20,7 +22,7 @@ const max_check_bits = 37
 pub type DataBits = Int where 1 <= it <= max_data_bits
 pub type CheckBits = Int where 1 <= it <= max_check_bits
 
-pub type Code = full | modular
+pub type Code = full | modular | balanced
 
 // The interrupted writes that never pass as whole: all of them, or those that missed at most so
 // many bits. Missed check bits count too.
@@ -54,14 +56,16 @@ DataTooWide is Shown {
   }
 }
 
-// Why a record has no data to give.
-pub type Unreadable = blank | torn
+// Why a record has no data to give. An unused word is balanced, and so is labeled whole, but stands
+// for no data. No write of a record to blank memory leaves one, finished or not.
+pub type Unreadable = blank | torn | unused_word
 
 Unreadable is Shown {
   fn text(self) -> Text {
     match self {
       :blank => "the record is blank"
       :torn => "the record is torn"
+      :unused_word => "the record is a balanced word that stands for no data"
     }
   }
 }
@@ -78,9 +82,15 @@ pub fn Layout.modular(data_bits: DataBits, check_bits: CheckBits) -> Layout {
   Layout { code: :modular, data_bits, check_bits }
 }
 
+// A word in which half of the bits are zeros. It catches every tear with about half as many check
+// bits as a full count, but the data can't be read in place, and is slower to encode and decode.
+pub fn Layout.balanced(data_bits: DataBits) -> Layout {
+  Layout { code: :balanced, data_bits, check_bits: balanced.extra_bits(data_bits) }
+}
+
 pub fn Layout.guarantee(self) -> Guarantee {
   match @code {
-    :full => :every_tear
+    :full | :balanced => :every_tear
     :modular => :up_to(modular.missed_bits_caught(@check_bits))
   }
 }
@@ -88,8 +98,11 @@ pub fn Layout.guarantee(self) -> Guarantee {
 // The number of bytes that hold the data.
 pub fn Layout.data_size(self) -> Size { (@data_bits + 7) / 8 }
 
+// The number of bits in a record, without its padding.
+pub fn Layout.record_bits(self) -> Size { @data_bits + @check_bits }
+
 // The number of bytes that hold a record.
-pub fn Layout.record_size(self) -> Size { (@data_bits + @check_bits + 7) / 8 }
+pub fn Layout.record_size(self) -> Size { (@record_bits() + 7) / 8 }
 
 // Returns the record to write to blank memory.
 pub fn Layout.encode(self, data: [u8]) -> List<u8> fails WrongSize | DataTooWide {
@@ -104,9 +117,14 @@ pub fn Layout.encode_into(self, data: [u8], edit record: [u8]) fails WrongSize |
   check_size(record, @record_size())
   if bits.load_from(data, @data_bits) != 0 { fail DataTooWide { data_bits: @data_bits } }
 
-  record[..data.size].copy_from(data)
-  zeros = bits.count_zeros_before(data, @data_bits)
-  bits.store_from(edit record, @data_bits, @trailer_for(zeros))
+  match @code {
+    :full | :modular => {
+      record[..data.size].copy_from(data)
+      zeros = bits.count_zeros_before(data, @data_bits)
+      bits.store_from(edit record, @data_bits, @trailer_for(zeros))
+    }
+    :balanced => balanced.encode(data, @data_bits, edit record, @record_bits())
+  }
 }
 
 // Labels a record. Anything that's neither blank nor whole is torn, whatever damaged it.
@@ -122,7 +140,7 @@ pub fn Layout.decode(self, record: [u8]) -> List<u8> fails WrongSize | Unreadabl
   data
 }
 
-// Like decode, but fills a buffer of the caller's.
+// Like decode, but fills a buffer of the caller's. After a failure, the buffer may hold anything.
 pub fn Layout.decode_into(self, record: [u8], edit data: [u8]) fails WrongSize | Unreadable {
   check_size(data, @data_size())
   match @check(record) {
@@ -131,29 +149,45 @@ pub fn Layout.decode_into(self, record: [u8], edit data: [u8]) fails WrongSize |
     :whole => {}
   }
 
-  data.copy_from(record[..data.size])
-  bits.store_from(edit data, @data_bits, 0)
+  match @code {
+    :full | :modular => {
+      data.copy_from(record[..data.size])
+      bits.store_from(edit data, @data_bits, 0)
+    }
+    :balanced => {
+      is_used = balanced.decode(record, @record_bits(), edit data, @data_bits)
+      if not is_used { fail Unreadable.unused_word }
+    }
+  }
 }
 
 inline fn Layout.label(self, record: [u8]) -> Label {
   require record.size == @record_size()
 
-  zeros = bits.count_zeros_before(record, @data_bits)
-  trailer = bits.load_from(record, @data_bits)
-  if trailer == @trailer_for(zeros) { return :whole }
-  if zeros == 0 and trailer == bits.low_mask(@trailer_bits()) { :blank } else { :torn }
+  zeros = bits.count_zeros_before(record, @counted_bits())
+  trailer = bits.load_from(record, @counted_bits())
+  if @is_whole(zeros, trailer) { return :whole }
+  if zeros == 0 and trailer == @blank_trailer() { :blank } else { :torn }
 }
 
-// The trailer is all that follows the bits whose zeros are counted, including the padding.
-fn Layout.trailer_bits(self) -> Size { 8 * @record_size() - @data_bits }
-
-// Returns the trailer of a whole record in which this many zeros were counted.
-inline fn Layout.trailer_for(self, zeros: Size) -> u64 {
-  padding = bits.low_mask(@trailer_bits()) - bits.low_mask(@check_bits)
+inline fn Layout.is_whole(self, zeros: Size, trailer: u64) -> Bool {
   match @code {
-    :full => padding + u64(zeros)
-    :modular => padding + modular.check_for(zeros, @check_bits)
+    :full | :modular => trailer == @trailer_for(zeros)
+    :balanced => zeros == @record_bits() / 2 and trailer == @blank_trailer()
   }
+}
+
+// How many of a record's bits have their zeros counted. The rest, padding included, is its trailer.
+fn Layout.counted_bits(self) -> Size {
+  if @code is :balanced { @record_bits() } else { @data_bits }
+}
+
+fn Layout.blank_trailer(self) -> u64 { bits.low_mask(8 * @record_size() - @counted_bits()) }
+
+// The count and the padding that follow data with this many zeros.
+inline fn Layout.trailer_for(self, zeros: Size) -> u64 {
+  count = if @code is :modular { modular.check_for(zeros, @check_bits) } else { u64(zeros) }
+  count | (@blank_trailer() & ~bits.low_mask(@check_bits))
 }
 
 inline fn check_size(bytes: [u8], expected: Size) {
