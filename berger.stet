@@ -9,6 +9,8 @@
 
 pub module
 
+part planner
+
 import ./codes/balanced
 import ./codes/bits
 import ./codes/modular
