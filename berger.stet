@@ -135,6 +135,14 @@ pub fn Layout.check(self, record: [u8]) -> Label fails WrongSize {
   @label(record)
 }
 
+// Labels each of the records that lie end to end in the memory, which mustn't stop partway through
+// one.
+pub fn Layout.check_all(self, memory: [u8]) -> List<Label> fails WrongSize {
+  size = @record_size()
+  check_size(memory, memory.size.round_up(size))
+  List.filled_by(memory.size / size, slot => @label(memory[slot * size..slot * size + size]))
+}
+
 // Returns the data of a whole record.
 pub fn Layout.decode(self, record: [u8]) -> List<u8> fails WrongSize | Unreadable {
   var data = List.filled(@data_size(), u8(0))

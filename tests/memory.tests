@@ -1,0 +1,33 @@
+import berger { Code, Layout, WrongSize }
+import ./helpers { blank, random_data, with_missed, zero_positions }
+
+fn layout_of(code: Code, data_bits: Int) -> Layout {
+  match code {
+    :full => Layout.full(data_bits)
+    :modular => Layout.modular(data_bits, 4)
+    :balanced => Layout.balanced(data_bits)
+  }
+}
+
+test "each record in a memory gets its own label" {
+  layout = layout_of(each(Code.all), each(2..=70))
+  whole = layout.encode(List.filled(layout.data_size(), u8(0)))
+  torn = with_missed(whole, zero_positions(whole)[..1])
+  memory = concat([whole, torn, blank(whole.size), whole])
+  expect layout.check_all(memory) == [:whole, :torn, :blank, :whole]
+}
+
+test "a memory has to hold a whole number of records" {
+  layout = Layout.full(16)
+  expect layout.check_all([]) == []
+  expect layout.check_all(blank(7)) fails WrongSize { expected: 9, actual: 7 }
+}
+
+test "what a buffer held before doesn't matter" {
+  layout = layout_of(each(Code.all), each(1..=70))
+  data = random_data(layout.data_bits, u32(layout.data_bits))
+  var record = List.filled(layout.record_size(), u8(0xa5)), decoded = blank(data.size)
+  layout.encode_into(data, edit record)
+  layout.decode_into(record, edit decoded)
+  expect record == layout.encode(data) and decoded == data
+}
