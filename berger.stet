@@ -38,6 +38,17 @@ pub type Layout {
   pub readonly code: Code,
   pub readonly data_bits: DataBits,
   pub readonly check_bits: CheckBits,
+  tail: Tail,
+}
+
+// A record's tail is its last eight bytes, or all of a shorter one, read as one word. The count and
+// the padding always lie within it. These are worked out once, so that a check only applies masks.
+type Tail {
+  start: Size,
+  blank: u64,
+  counted: u64,  // The bits whose zeros are counted, as all of those before the tail are.
+  padding: u64,
+  count_unit: u64,  // The lowest bit of the stored count, or 0 if there's none.
 }
 
 // The data, or a record, isn't as many bytes long as the layout calls for.
@@ -75,19 +86,19 @@ Unreadable is Shown {
 // A Berger code: the data, and then the number of its zeros. It catches every tear, since a missed
 // bit can only take a zero from the data, or make the stored count larger.
 pub fn Layout.full(data_bits: DataBits) -> Layout {
-  Layout { code: :full, data_bits, check_bits: u64(data_bits).bit_width() }
+  Layout.of(:full, data_bits, u64(data_bits).bit_width())
 }
 
 // A Bose-Lin code: the data, and then a count of its zeros that wraps around. A tear that's larger
 // than the layout's guarantee may pass as whole.
 pub fn Layout.modular(data_bits: DataBits, check_bits: CheckBits) -> Layout {
-  Layout { code: :modular, data_bits, check_bits }
+  Layout.of(:modular, data_bits, check_bits)
 }
 
 // A word in which half of the bits are zeros. It catches every tear with about half as many check
 // bits as a full count, but the data can't be read in place, and is slower to encode and decode.
 pub fn Layout.balanced(data_bits: DataBits) -> Layout {
-  Layout { code: :balanced, data_bits, check_bits: balanced.extra_bits(data_bits) }
+  Layout.of(:balanced, data_bits, balanced.extra_bits(data_bits))
 }
 
 pub fn Layout.guarantee(self) -> Guarantee {
@@ -117,13 +128,14 @@ pub fn Layout.encode(self, data: [u8]) -> List<u8> fails WrongSize | DataTooWide
 pub fn Layout.encode_into(self, data: [u8], edit record: [u8]) fails WrongSize | DataTooWide {
   check_size(data, @data_size())
   check_size(record, @record_size())
-  if bits.load_from(data, @data_bits) != 0 { fail DataTooWide { data_bits: @data_bits } }
+  if data[data.size - 1] > @last_data_mask() { fail DataTooWide { data_bits: @data_bits } }
 
   match @code {
     :full | :modular => {
-      record[..data.size].copy_from(data)
-      zeros = bits.count_zeros_before(data, @data_bits)
-      bits.store_from(edit record, @data_bits, @trailer_for(zeros))
+      head = data[..@tail.start]
+      tail = data[@tail.start..].load_le64_padded()
+      record[..@tail.start].copy_from(head)
+      bits.store(edit record[@tail.start..], tail | @trailer_for(@count_zeros(head, tail)))
     }
     :balanced => balanced.encode(data, @data_bits, edit record, @record_bits())
   }
@@ -162,7 +174,7 @@ pub fn Layout.decode_into(self, record: [u8], edit data: [u8]) fails WrongSize |
   match @code {
     :full | :modular => {
       data.copy_from(record[..data.size])
-      bits.store_from(edit data, @data_bits, 0)
+      data[data.size - 1] &= @last_data_mask()
     }
     :balanced => {
       is_used = balanced.decode(record, @record_bits(), edit data, @data_bits)
@@ -171,34 +183,41 @@ pub fn Layout.decode_into(self, record: [u8], edit data: [u8]) fails WrongSize |
   }
 }
 
+fn Layout.of(code: Code, data_bits: DataBits, check_bits: CheckBits) -> Layout {
+  record_bits = data_bits + check_bits
+  size = (record_bits + 7) / 8
+  start = max(size - 8, 0)
+  blank = bits.low_mask(8 * (size - start))
+  used = bits.low_mask(record_bits - 8 * start)
+  data = bits.low_mask(data_bits - 8 * start)
+  (counted, count_unit) = if code is :balanced { (used, u64(0)) } else { (data, data + 1) }
+  tail = Tail { start, blank, counted, padding: blank & ~used, count_unit }
+  Layout { code, data_bits, check_bits, tail }
+}
+
 inline fn Layout.label(self, record: [u8]) -> Label {
   require record.size == @record_size()
 
-  zeros = bits.count_zeros_before(record, @counted_bits())
-  trailer = bits.load_from(record, @counted_bits())
-  if @is_whole(zeros, trailer) { return :whole }
-  if zeros == 0 and trailer == @blank_trailer() { :blank } else { :torn }
+  tail = record[@tail.start..].load_le64_padded()
+  zeros = @count_zeros(record[..@tail.start], tail)
+  if zeros == 0 and tail == @tail.blank { return :blank }
+  if @code is :balanced and zeros != @record_bits() / 2 { return :torn }
+  if tail & ~@tail.counted == @trailer_for(zeros) { :whole } else { :torn }
 }
 
-inline fn Layout.is_whole(self, zeros: Size, trailer: u64) -> Bool {
-  match @code {
-    :full | :modular => trailer == @trailer_for(zeros)
-    :balanced => zeros == @record_bits() / 2 and trailer == @blank_trailer()
-  }
+// Counts the zeros of the data, or of all of a balanced word.
+inline fn Layout.count_zeros(self, head: [u8], tail: u64) -> Size {
+  bits.count_zeros(head) + (~tail & @tail.counted).count_ones()
 }
 
-// How many of a record's bits have their zeros counted. The rest, padding included, is its trailer.
-fn Layout.counted_bits(self) -> Size {
-  if @code is :balanced { @record_bits() } else { @data_bits }
-}
-
-fn Layout.blank_trailer(self) -> u64 { bits.low_mask(8 * @record_size() - @counted_bits()) }
-
-// The count and the padding that follow data with this many zeros.
+// Returns the count and the padding that a whole record with this many zeros has in its tail.
 inline fn Layout.trailer_for(self, zeros: Size) -> u64 {
   count = if @code is :modular { modular.check_for(zeros, @check_bits) } else { u64(zeros) }
-  count | (@blank_trailer() & ~bits.low_mask(@check_bits))
+  count * @tail.count_unit + @tail.padding
 }
+
+// The bits of the data's last byte that are in use.
+fn Layout.last_data_mask(self) -> u8 { u8(0xff) >> (8 * @data_size() - @data_bits) }
 
 inline fn check_size(bytes: [u8], expected: Size) {
   if bytes.size != expected { fail WrongSize { expected, actual: bytes.size } }

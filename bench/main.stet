@@ -1,7 +1,7 @@
 // Times each code on records the size of a fob's page, its block and its whole memory.
+import berger { Layout }
 import random
 import extra/timing
-import berger { Layout }
 
 const samples = 256
 
@@ -21,6 +21,7 @@ fn time_layout(layout: Layout) {
       layout.encode_into(bytes, edit record_buffer)
       record_buffer[record_buffer.size - 1]
     })
+
     bench.time("decode_into", record_inputs, record => {
       layout.decode_into(record, edit data_buffer)
       data_buffer[0]

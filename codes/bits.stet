@@ -5,41 +5,26 @@ const vector_threshold = 96
 
 // Returns a number whose lowest `width` bits are ones.
 pub inline fn low_mask(width: Int) -> u64 {
-  require 0 <= width < 64
+  require 1 <= width <= 64
 
-  (u64(1) << width) - 1
+  u64.max_value() >> (64 - width)
 }
 
-// Counts the zeros that come before bit `end`.
-pub inline fn count_zeros_before(bytes: [u8], end: Size) -> Size {
-  require end <= 8 * bytes.size
-  claim result <= end
+// Fills up to eight bytes with the low bytes of a word.
+pub inline fn store(edit bytes: [u8], word: u64) {
+  require bytes.size <= 8
 
-  zeros = count_zeros(bytes[..end / 8])
-  if end % 8 == 0 { return zeros }
-  zeros + (~bytes[end / 8] & u8(low_mask(end % 8))).count_ones()
-}
-
-// Returns the bits from `start` to the end of the bytes, as a number.
-pub inline fn load_from(bytes: [u8], start: Size) -> u64 {
-  require 0 <= bytes.size - start / 8 <= 8
-
-  bytes[start / 8..].load_le64_padded() >> (start % 8)
-}
-
-// Replaces the bits from `start` to the end of the bytes with the low bits of a number.
-pub inline fn store_from(edit bytes: [u8], start: Size, value: u64) {
-  require 0 <= bytes.size - start / 8 <= 8
-
-  first = bytes.get(start / 8) else return
-  var word = (u64(first) & low_mask(start % 8)) | (value <<% (start % 8))
-  for edit byte in bytes[start / 8..] {
-    byte = u8.wrap(word)
-    word >>= 8
+  if bytes.size >= 4 {
+    // The two stores overlap unless there are eight bytes.
+    bytes.store_le32(0, u32.wrap(word))
+    bytes.store_le32(bytes.size - 4, u32.wrap(word >> (8 * (bytes.size - 4))))
+  } else {
+    for at in 0..bytes.size { bytes[at] = u8.wrap(word >> (8 * at)) }
   }
 }
 
-inline fn count_zeros(bytes: [u8]) -> Size {
+pub inline fn count_zeros(bytes: [u8]) -> Size {
+  if bytes.is_empty() { return 0 }
   ones = if bytes.size < vector_threshold {
     count_ones(bytes)
   } else {
