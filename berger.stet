@@ -9,7 +9,7 @@
 
 pub module
 
-part planner
+part planner, rules, proofs/tears
 
 import ./codes/balanced
 import ./codes/bits
@@ -40,6 +40,8 @@ pub type Layout {
   pub readonly check_bits: CheckBits,
   tail: Tail,
 }
+  claim @tail == Tail.of(@code, @data_bits, @check_bits)
+  claim if @code is :full { @data_bits < 1 << @check_bits }
 
 // A record's tail is its last eight bytes, or all of a shorter one, read as one word. The count and
 // the padding always lie within it. These are worked out once, so that a check only applies masks.
@@ -143,6 +145,10 @@ pub fn Layout.encode_into(self, data: [u8], edit record: [u8]) fails WrongSize |
 
 // Labels a record. Anything that's neither blank nor whole is torn, whatever damaged it.
 pub fn Layout.check(self, record: [u8]) -> Label fails WrongSize {
+  claim fails == (record.size != @record_size())
+  claim never panics
+  claim never allocates
+
   check_size(record, @record_size())
   @label(record)
 }
@@ -150,6 +156,9 @@ pub fn Layout.check(self, record: [u8]) -> Label fails WrongSize {
 // Labels each of the records that lie end to end in the memory, which mustn't stop partway through
 // one.
 pub fn Layout.check_all(self, memory: [u8]) -> List<Label> fails WrongSize {
+  claim fails == (memory.size % @record_size() != 0)
+  claim never panics
+
   size = @record_size()
   check_size(memory, memory.size.round_up(size))
   List.filled_by(memory.size / size, slot => @label(memory[slot * size..slot * size + size]))
@@ -184,6 +193,12 @@ pub fn Layout.decode_into(self, record: [u8], edit data: [u8]) fails WrongSize |
 }
 
 fn Layout.of(code: Code, data_bits: DataBits, check_bits: CheckBits) -> Layout {
+  proved require if code is :full { data_bits < 1 << check_bits }
+
+  Layout { code, data_bits, check_bits, tail: Tail.of(code, data_bits, check_bits) }
+}
+
+fn Tail.of(code: Code, data_bits: DataBits, check_bits: CheckBits) -> Tail {
   record_bits = data_bits + check_bits
   size = (record_bits + 7) / 8
   start = max(size - 8, 0)
@@ -191,13 +206,14 @@ fn Layout.of(code: Code, data_bits: DataBits, check_bits: CheckBits) -> Layout {
   used = bits.low_mask(record_bits - 8 * start)
   data = bits.low_mask(data_bits - 8 * start)
   (counted, count_unit) = if code is :balanced { (used, u64(0)) } else { (data, data + 1) }
-  tail = Tail { start, blank, counted, padding: blank & ~used, count_unit }
-  Layout { code, data_bits, check_bits, tail }
+  Tail { start, blank, counted, padding: blank & ~used, count_unit }
 }
 
 inline fn Layout.label(self, record: [u8]) -> Label {
   require record.size == @record_size()
+  claim (result == :blank) == every byte in record { byte == 0xff }
 
+  proof blank_means_all_ones(self, record)
   tail = record[@tail.start..].load_le64_padded()
   zeros = @count_zeros(record[..@tail.start], tail)
   if zeros == 0 and tail == @tail.blank { return :blank }
@@ -207,12 +223,19 @@ inline fn Layout.label(self, record: [u8]) -> Label {
 
 // Counts the zeros of the data, or of all of a balanced word.
 inline fn Layout.count_zeros(self, head: [u8], tail: u64) -> Size {
+  claim if head.size == @tail.start and @code != :balanced { result <= @data_bits }
+
+  proof masks_fit(self)
+  proof masked_has_fewer_ones(~tail, @tail.counted)
   bits.count_zeros(head) + (~tail & @tail.counted).count_ones()
 }
 
 // Returns the count and the padding that a whole record with this many zeros has in its tail.
 inline fn Layout.trailer_for(self, zeros: Size) -> u64 {
+  proved require @code is :balanced or zeros <= @data_bits
+
   count = if @code is :modular { modular.check_for(zeros, @check_bits) } else { u64(zeros) }
+  proof count_fits(self, count)
   count * @tail.count_unit + @tail.padding
 }
 

@@ -13,6 +13,7 @@ const tags: [u8; 6] = [0b0011, 0b0101, 0b0110, 0b1001, 0b1010, 0b1100]
 // Returns the check of this width for data with this many zeros.
 pub inline fn check_for(zeros: Size, width: Int) -> u64 {
   require 1 <= width <= 56
+  claim Int(result) < 1 << width
 
   if width <= 3 { return u64(zeros) & bits.low_mask(width) }
   if width == 4 {
