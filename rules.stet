@@ -21,3 +21,14 @@ pub proof fn every_tear_is_caught(layout: Layout, record: [u8], memory: [u8]) {
 
   tears_lean_one_way(layout, record, memory)
 }
+
+pub proof fn promised_tears_are_caught(layout: Layout, record: [u8], memory: [u8]) {
+  require record.size == layout.record_size(), is_unfinished_write(memory, record)
+  require layout.guarantee() is :up_to(limit)
+    and bits.ones_in(memory) - bits.ones_in(record) <= limit
+  claim if layout.check(record) == :whole { layout.check(memory) != :whole }
+
+  if layout.check(record) == :whole and layout.check(memory) == :whole {
+    hidden_tear_is_large(layout, record, memory)
+  }
+}

@@ -5,6 +5,8 @@
 // the data. So the top of a wider check is a tag, one of a few patterns with equally many ones,
 // which a tear can't turn into each other.
 
+part proofs/modular
+
 import ./bits
 
 // The tags for a check of five bits or more.

@@ -76,3 +76,7 @@ pub proof fn covering_word(upper_word: u64, upper: [u8], lower_word: u64, lower:
       == u8.wrap(lower_word >> (8 * k))
   }
 }
+
+pub proof fn ones_split(word: u64, mask: u64) {
+  claim (word & mask).count_ones() + (~word & mask).count_ones() == mask.count_ones()
+}
