@@ -9,7 +9,7 @@
 
 pub module
 
-part planner, rules, proofs/tears
+part planner, rules, proofs/tears, proofs/writes
 
 import ./codes/balanced
 import ./codes/bits
@@ -128,6 +128,14 @@ pub fn Layout.encode(self, data: [u8]) -> List<u8> fails WrongSize | DataTooWide
 
 // Like encode, but fills a buffer of the caller's. A failure leaves the buffer as it was.
 pub fn Layout.encode_into(self, data: [u8], edit record: [u8]) fails WrongSize | DataTooWide {
+  claim succeeds == (@fits(data) and record.size == @record_size())
+  claim if fails { record == old record }
+  claim if succeeds and @code != :balanced {
+    @check(record) == :whole and @starts_with(record, data)
+  }
+
+  claim never allocates
+
   check_size(data, @data_size())
   check_size(record, @record_size())
   if data[data.size - 1] > @last_data_mask() { fail DataTooWide { data_bits: @data_bits } }
@@ -138,6 +146,7 @@ pub fn Layout.encode_into(self, data: [u8], edit record: [u8]) fails WrongSize |
       tail = data[@tail.start..].load_le64_padded()
       record[..@tail.start].copy_from(head)
       bits.store(edit record[@tail.start..], tail | @trailer_for(@count_zeros(head, tail)))
+      proof written_record_is_whole(self, data, record)
     }
     :balanced => balanced.encode(data, @data_bits, edit record, @record_bits())
   }
@@ -157,6 +166,7 @@ pub fn Layout.check(self, record: [u8]) -> Label fails WrongSize {
 // one.
 pub fn Layout.check_all(self, memory: [u8]) -> List<Label> fails WrongSize {
   claim fails == (memory.size % @record_size() != 0)
+  claim if succeeds { result.size * @record_size() == memory.size }
   claim never panics
 
   size = @record_size()
@@ -173,6 +183,15 @@ pub fn Layout.decode(self, record: [u8]) -> List<u8> fails WrongSize | Unreadabl
 
 // Like decode, but fills a buffer of the caller's. After a failure, the buffer may hold anything.
 pub fn Layout.decode_into(self, record: [u8], edit data: [u8]) fails WrongSize | Unreadable {
+  spec is_whole = record.size == @record_size() and @check(record) == :whole
+
+  claim if succeeds { is_whole }
+  claim if is_whole and @code != :balanced and data.size == @data_size() {
+    succeeds and @starts_with(record, data)
+  }
+
+  claim never allocates
+
   check_size(data, @data_size())
   match @check(record) {
     :blank => fail Unreadable.blank
@@ -244,4 +263,18 @@ fn Layout.last_data_mask(self) -> u8 { u8(0xff) >> (8 * @data_size() - @data_bit
 
 inline fn check_size(bytes: [u8], expected: Size) {
   if bytes.size != expected { fail WrongSize { expected, actual: bytes.size } }
+}
+
+// Whether the data is the right length, and has no ones beyond the layout's data bits.
+pub spec fn Layout.fits(self, data: [u8]) -> Bool {
+  last = data.size - 1
+  8 * last < @data_bits <= 8 * data.size and Int(data[last]) < 1 << (@data_bits - 8 * last)
+}
+
+// Whether the record's first bits are the data.
+spec fn Layout.starts_with(self, record: [u8], data: [u8]) -> Bool {
+  last = data.size - 1
+  0 <= last < record.size
+    and data[..last] == record[..last]
+    and data[last] == record[last] & @last_data_mask()
 }

@@ -32,3 +32,9 @@ pub proof fn promised_tears_are_caught(layout: Layout, record: [u8], memory: [u8
     hidden_tear_is_large(layout, record, memory)
   }
 }
+
+pub proof fn counted_records_read_back(layout: Layout, data: [u8]) {
+  require layout.code != :balanced, layout.fits(data)
+  claim layout.check(layout.encode(data)) == :whole
+  claim layout.decode(layout.encode(data)) == data
+}
