@@ -167,6 +167,12 @@ pub fn Layout.check(self, record: [u8]) -> Label fails WrongSize {
 pub fn Layout.check_all(self, memory: [u8]) -> List<Label> fails WrongSize {
   claim fails == (memory.size % @record_size() != 0)
   claim if succeeds { result.size * @record_size() == memory.size }
+  claim if succeeds {
+    every slot, label in result {
+      label == @label(memory[slot * @record_size()..slot * @record_size() + @record_size()])
+    }
+  }
+
   claim never panics
 
   size = @record_size()

@@ -9,13 +9,17 @@ pub spec fn is_unfinished_write(memory: [u8], record: [u8]) -> Bool {
     and every at in 0..record.size { memory[at] & record[at] == record[at] }
 }
 
+pub spec fn missed_bits(memory: [u8], record: [u8]) -> Int {
+  bits.ones_in(memory) - bits.ones_in(record)
+}
+
 pub proof fn only_blank_memory_is_blank(layout: Layout, memory: [u8]) {
   require memory.size == layout.record_size()
   claim (layout.check(memory) == :blank) == every byte in memory { byte == 0xff }
 }
 
 pub proof fn every_tear_is_caught(layout: Layout, record: [u8], memory: [u8]) {
-  require layout.code is :full or layout.guarantee() is :every_tear
+  require layout.code is :full | :balanced
   require record.size == layout.record_size(), is_unfinished_write(memory, record)
   claim if layout.check(record) == :whole { layout.check(memory) != :whole }
 
@@ -24,8 +28,7 @@ pub proof fn every_tear_is_caught(layout: Layout, record: [u8], memory: [u8]) {
 
 pub proof fn promised_tears_are_caught(layout: Layout, record: [u8], memory: [u8]) {
   require record.size == layout.record_size(), is_unfinished_write(memory, record)
-  require layout.guarantee() is :up_to(limit)
-    and bits.ones_in(memory) - bits.ones_in(record) <= limit
+  require layout.guarantee() is :up_to(limit) and missed_bits(memory, record) <= limit
   claim if layout.check(record) == :whole { layout.check(memory) != :whole }
 
   if layout.check(record) == :whole and layout.check(memory) == :whole {
@@ -37,4 +40,27 @@ pub proof fn counted_records_read_back(layout: Layout, data: [u8]) {
   require layout.code != :balanced, layout.fits(data)
   claim layout.check(layout.encode(data)) == :whole
   claim layout.decode(layout.encode(data)) == data
+}
+
+// This doesn't rely on what a layout says of itself, or on how the planner compares guarantees.
+pub proof fn plans_catch_what_was_asked(
+  data_bits: DataBits,
+  spare_bits: Size,
+  required: Guarantee,
+  record: [u8],
+  memory: [u8],
+) {
+  require is_unfinished_write(memory, record)
+  require if required is :up_to(limit) { missed_bits(memory, record) <= limit }
+  claim if plan(data_bits, spare_bits, required) returns layout
+      and layout.check(record) returns :whole {
+    layout.check(memory) != :whole
+  }
+
+  if plan(data_bits, spare_bits, required) returns layout and record.size == layout.record_size() {
+    match layout.code {
+      :full | :balanced => every_tear_is_caught(layout, record, memory)
+      :modular => promised_tears_are_caught(layout, record, memory)
+    }
+  }
 }
