@@ -1,2 +1,71 @@
 # berger
-A Stet package of codes that expose a write that was interrupted partway, in memory where writing only clears bits.
+Codes that expose a write that was interrupted partway, as when a rider pulls a key fob away too soon. They're for memory that's all ones when it's blank, and where writing only clears bits. The package lays out records, and labels what's read back as blank, whole or torn. You do the reading and writing.
+
+Add it to a Stet program with `stet add PATH local/berger`, where PATH is this folder.
+
+```stet
+import local/berger
+
+fn main() {
+  // 24 bits of data and 8 to spare, and every tear has to be caught.
+  layout = berger.plan(24, 8, :every_tear)
+  var record = layout.encode([0x12, 0x34, 0x56])
+  Console.print("{layout.check(record)} {layout.decode(record)}")  // whole [18, 52, 86]
+
+  record[1] |= 0x03  // The write missed two bits.
+  Console.print("{layout.check(record)}")  // torn
+  Console.print("{layout.check([0xff, 0xff, 0xff, 0xff])}")  // blank
+}
+```
+demo/main.stet logs rides on a simulated fob. Run it with `stet run demo/main.stet`.
+
+## The codes
+| Layout | Catches | Check bits for 120 bits of data | Data is readable in place |
+|-|-|-|-|
+| `Layout.full(data_bits)`, a Berger code | Every tear | 7 | Yes |
+| `Layout.modular(data_bits, check_bits)`, a Bose-Lin code | Up to 1, 2, 3, 6, 11 or 22 missed bits, and so on | 1, 2, 3, 4, 5 or 6 | Yes |
+| `Layout.balanced(data_bits)`, a word that's half zeros | Every tear | 4 | No |
+
+`plan(data_bits, spare_bits, required)` returns the first of these that fits and gives the guarantee, which is `:every_tear` (the default) or `:up_to(missed_bits)`. If none does, it fails and says how many spare bits are needed. `spare_bits_needed(data_bits, required)` tells you that beforehand.
+
+| A layout's call | What it does |
+|-|-|
+| `encode(data)` | Returns the record to write. |
+| `check(record)` | Returns `:blank`, `:whole` or `:torn`. |
+| `check_all(memory)` | Labels records that lie end to end. |
+| `decode(record)` | Returns the data, and fails unless the record is whole. |
+| `encode_into`, `decode_into` | Fill a buffer of yours, without using the heap. |
+| `data_size()`, `record_size()` | Give the sizes in bytes. Any other size is refused. |
+| `guarantee()` | Says which tears the layout is sure to catch. |
+
+Data is little-endian, and any unused high bits of its last byte must be zeros. The format is at the top of berger.stet.
+
+## What the guarantees assume
+- The record is written to blank memory. Erase a torn one before you write other data over it.
+- The reader uses the writer's layout, which isn't stored in the record.
+- Wrong bits all lean one way. These codes aren't a checksum against noise, or a defense against tampering.
+
+## What's proved
+For records of every size:
+- With a full count or a balanced word, a write that missed any bits never passes as whole. With a modular count, that holds up to the layout's guarantee.
+- Memory is labeled blank exactly when it's all ones, and only what's labeled whole is decoded.
+- A plan fits in the spare bits, and catches every tear that was asked for. It's a full count whenever one fits, and is refused only with fewer bits than `spare_bits_needed` gives.
+- With a full or a modular count, all data that fits is accepted, and its record is labeled whole and reads back the same, provided that the calls return.
+- `check` and `check_all` agree, and never panic. `check`, `encode_into` and `decode_into` never allocate.
+
+The main claims are in rules.stet.
+
+## What's only tested
+- Encoding a balanced word gives a whole record that reads back. That the word had room for the data is also checked on every call.
+- A balanced word is as short as one can be, up to 10,000 bits. A longer one may have one check bit more.
+- Encoding and decoding don't panic.
+- The check bits are just those that the format calls for, and a modular count's promise is as large as it could be.
+
+## Speed
+These are typical times on a recent Xeon, from bench/main.stet, which `stet build bench/main.stet` builds.
+
+| Record | Check | Encode or decode with a count | Encode or decode a balanced word |
+|-|-|-|-|
+| 4 bytes | 12 ns | 20 ns | 0.3 µs |
+| 16 bytes | 12 ns | 15 ns | 1.5 µs |
+| 4 KiB | 65 ns | 130 ns | 370 µs |
