@@ -4,20 +4,22 @@ Codes that expose a write that was interrupted partway, as when a rider pulls a 
 Add it to a Stet program with `stet add PATH local/berger`, where PATH is this folder.
 
 ```stet
+import codec
 import local/berger
 
 fn main() {
   // 24 bits of data and 8 to spare, and every tear has to be caught.
   layout = berger.plan(24, 8, :every_tear)
   var record = layout.encode([0x12, 0x34, 0x56])
-  Console.print("{layout.check(record)} {layout.decode(record)}")  // whole [18, 52, 86]
+  Console.print("{layout.check(record)}")  // whole
+  Console.print(codec.hex(layout.decode(record)))  // 123456
 
   record[1] |= 0x03  // The write missed two bits.
   Console.print("{layout.check(record)}")  // torn
   Console.print("{layout.check([0xff, 0xff, 0xff, 0xff])}")  // blank
 }
 ```
-demo/main.stet logs rides on a simulated fob. Run it with `stet run demo/main.stet`.
+demo/main.stet logs rides on a simulated fob. Build it with `stet build demo/main.stet -o tmp/demo`, and run tmp/demo.
 
 ## The codes
 | Layout | Catches | Check bits for 120 bits of data | Data is readable in place |
