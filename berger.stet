@@ -251,7 +251,6 @@ inline fn Layout.count_zeros(self, head: [u8], tail: u64) -> Size {
   claim if head.size == @tail.start and @code != :balanced { result <= @data_bits }
 
   proof masks_fit(self)
-  proof bits.ones_split(~tail, @tail.counted)
   bits.count_zeros(head) + (~tail & @tail.counted).count_ones()
 }
 

@@ -14,7 +14,6 @@ pub fn extra_bits(data_bits: Size) -> Size {
 
   var extra = 1
   while data_bits + extra > longest_word(extra) {
-    invariant 1 <= extra <= 19
     decreases 19 - extra
 
     extra += 1

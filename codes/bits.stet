@@ -57,16 +57,13 @@ inline fn count_ones(bytes: [u8]) -> Size {
   words = bytes.size / 8
   var ones = 0
   for word in 0..words {
-    invariant 0 <= ones <= 64 * word
     invariant ones == ones_in(bytes[..8 * word])
 
     proof word_has_ones_of_bytes(bytes.load_le64(8 * word), bytes[8 * word..8 * word + 8])
-    proof ones_add_up(bytes[..8 * word + 8], 8 * word)
     ones += bytes.load_le64(8 * word).count_ones()
   }
 
   rest = bytes[8 * words..].load_le64_padded()
   proof word_has_ones_of_bytes(rest, bytes[8 * words..])
-  proof ones_add_up(bytes, 8 * words)
   ones + rest.count_ones()
 }

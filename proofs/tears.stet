@@ -55,13 +55,6 @@ proof fn masks_fit(layout: Layout) {
   claim if layout.code != :balanced {
     tail.counted.count_ones() == layout.data_bits - 8 * tail.start
   }
-
-  masks_by_width(
-    layout.data_bits - 8 * tail.start,
-    layout.check_bits,
-    8 * (layout.record_size() - tail.start),
-    0,
-  )
 }
 
 proof fn count_fits(layout: Layout, count: u64) {
@@ -89,8 +82,6 @@ proof fn masks_by_width(data_bits: Int, check_bits: Int, tail_bits: Int, count: 
   claim data.count_ones() == data_bits
   claim count * (data + 1) + (blank & ~used) <= blank
 
-  prove data + 1 == 1 << data_bits
-  prove used + 1 == 1 << (data_bits + check_bits)
   prove blank & ~used == blank - used
   prove count * (data + 1) <= used
 }
@@ -137,10 +128,7 @@ proof fn ones_in_parts(layout: Layout, record: [u8]) {
       - layout.count_zeros(record[..start], tail)
       + (tail & ~counted).count_ones()
 
-  bits.ones_add_up(record, start)
   bits.word_has_ones_of_bytes(tail, record[start..])
-  bits.ones_split(tail, counted)
-  bits.ones_split(counted, tail)
 }
 
 proof fn field_tear(meant: u64, left: u64, shift: Int, mask: u64) {
@@ -154,8 +142,7 @@ proof fn field_tear(meant: u64, left: u64, shift: Int, mask: u64) {
   missed = left ^ meant
   prove left.count_ones() == meant.count_ones() + missed.count_ones() by bits
   prove left_field ^ meant_field == (missed >> shift) & mask by bits
-  prove (missed >> shift).count_ones() <= missed.count_ones() by { cases shift }
-  bits.ones_split(mask, missed >> shift)
+  prove (missed >> shift).count_ones() <= missed.count_ones()
 }
 
 proof fn trailer_has_count(layout: Layout, count: u64, trailer: u64) {
@@ -197,8 +184,8 @@ proof fn fields_are_apart(data_bits: Int, check_bits: Int, blank: u64, count: u6
   spec field = count <<% data_bits
   spec padding = blank & ~bits.low_mask(data_bits + check_bits)
   claim field & padding == 0 by { cases data_bits }
-  claim ((field | padding) >> data_bits) & bits.low_mask(check_bits) == count by { cases data_bits }
-  claim (field | padding) & bits.low_mask(data_bits) == 0 by { cases data_bits }
+  claim ((field | padding) >> data_bits) & bits.low_mask(check_bits) == count
+  claim (field | padding) & bits.low_mask(data_bits) == 0
 }
 
 proof fn sum_is_union(a: u64, b: u64) {

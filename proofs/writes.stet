@@ -30,10 +30,8 @@ proof fn written_record_is_whole(layout: Layout, data: [u8], record: [u8]) {
   data_is_below_trailer(data[start..], width, tail, trailer)
   union_splits(tail, trailer, layout.tail.counted)
   stored_word_loads(record[start..], tail, trailer, layout.tail_of(record))
-  prove layout.count_zeros(record[..start], layout.tail_of(record)) == zeros
   right_trailer_is_whole(layout, record)
   stored_bytes_match(data[start..], tail, record[start..], tail | trailer)
-  halves_match(data, record, start)
 }
 
 proof fn right_trailer_is_whole(layout: Layout, record: [u8]) {
@@ -56,8 +54,6 @@ proof fn blank_trailer_is_wrong(layout: Layout) {
 
   start = layout.tail.start
   count = if layout.code is :modular { modular.check_for(0, layout.check_bits) } else { 0 }
-  prove count < bits.low_mask(layout.check_bits) by { cases layout.check_bits }
-  count_fits(layout, count)
   trailer_has_count(layout, count, layout.trailer_for(0))
   blank_count(layout.data_bits - 8 * start, layout.check_bits, 8 * (layout.record_size() - start))
 }
@@ -82,16 +78,6 @@ proof fn stored_bytes_match(data: [u8], data_word: u64, record: [u8], word: u64)
   claim data[..last] == record[..last] and record[last] == u8.wrap(word >> (8 * last))
 }
 
-proof fn halves_match(data: [u8], record: [u8], start: Size) {
-  require start < data.size <= record.size, record[..start] == data[..start]
-
-  spec last = data.size - 1
-
-  require data[start..][..last - start] == record[start..][..last - start]
-
-  claim data[..last] == record[..last]
-}
-
 proof fn data_is_below_trailer(data: [u8], width: Int, word: u64, trailer: u64) {
   require bits.is_word_of(word, data), 1 <= width, 8 * data.size - 8 < width <= 8 * data.size
 
@@ -100,12 +86,12 @@ proof fn data_is_below_trailer(data: [u8], width: Int, word: u64, trailer: u64) 
 
   require data[last] <= last_mask, trailer & bits.low_mask(width) == 0
 
-  claim word & ~bits.low_mask(width) == 0 by { cases width }
+  claim word & ~bits.low_mask(width) == 0
   claim every k in 0..8 {
     k >= last or u8.wrap((word | trailer) >> (8 * k)) == u8.wrap(word >> (8 * k))
   }
 
-  claim u8.wrap((word | trailer) >> (8 * last)) & last_mask == data[last] by { cases width }
+  claim u8.wrap((word | trailer) >> (8 * last)) & last_mask == data[last]
 }
 
 proof fn union_splits(inside: u64, outside: u64, mask: u64) {
@@ -121,7 +107,5 @@ proof fn stored_word_loads(bytes: [u8], low: u64, high: u64, loaded: u64) {
 
   prove every k in 0..8 {
     u8.wrap(loaded >> (8 * k)) == u8.wrap((low | high) >> (8 * k))
-  } by {
-    cases bytes.size
   }
 }

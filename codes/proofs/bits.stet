@@ -11,40 +11,21 @@ pub proof fn word_has_ones_of_bytes(word: u64, bytes: [u8]) {
   claim word.count_ones() == ones_in(bytes)
   decreases bytes.size
 
-  if bytes.size == 0 {
-    prove word == 0
-  } else {
-    prove every k in 0..7 {
-      u8.wrap((word >> 8) >> (8 * k)) == u8.wrap(word >> (8 * (k + 1)))
-    } by bits
-
+  if bytes.size > 0 {
     word_has_ones_of_bytes(word >> 8, bytes[1..])
     prove word.count_ones() == u8.wrap(word).count_ones() + (word >> 8).count_ones() by bits
-    prove u8.wrap(word >> (8 * 0)) == bytes[0]
-    ones_add_up(bytes, 1)
   }
-}
-
-pub proof fn ones_add_up(bytes: [u8], at: Int) {
-  require 0 <= at <= bytes.size
-  claim ones_in(bytes) == ones_in(bytes[..at]) + ones_in(bytes[at..])
 }
 
 pub proof fn all_ones(bytes: [u8]) {
   claim (ones_in(bytes) == 8 * bytes.size) == every byte in bytes { byte == 0xff }
 
-  if bytes.size > 0 {
-    all_ones(bytes[1..])
-    ones_add_up(bytes, 1)
-    prove (bytes[0].count_ones() == 8) == (bytes[0] == 0xff)
-  }
+  if bytes.size > 0 { all_ones(bytes[1..]) }
 }
 
 pub proof fn word_of_all_ones(word: u64, bytes: [u8]) {
   require is_word_of(word, bytes), bytes.size >= 1
-  claim (word == low_mask(8 * bytes.size)) == (every byte in bytes { byte == 0xff }) by {
-    cases bytes.size
-  }
+  claim (word == low_mask(8 * bytes.size)) == (every byte in bytes { byte == 0xff })
 }
 
 // Whether `upper` has a one wherever `lower` has.
@@ -59,9 +40,6 @@ pub proof fn covering_has_more_ones(upper: [u8], lower: [u8]) {
 
   if lower.size > 0 {
     covering_has_more_ones(upper[1..], lower[1..])
-    ones_add_up(upper, 1)
-    ones_add_up(lower, 1)
-    prove upper[0] & lower[0] == lower[0]
     prove upper[0] == lower[0] or upper[0].count_ones() > lower[0].count_ones()
   }
 }

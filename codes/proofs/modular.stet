@@ -13,17 +13,15 @@ pub proof fn hidden_tear_is_large(meant: Size, left: Size, width: Int) {
 
   claim meant - left + (left_check ^ meant_check).count_ones() > missed_bits_caught(width)
 
-  if width <= 4 {
-    prove meant - left + (left_check ^ meant_check).count_ones() > missed_bits_caught(width) by {
-      cases width
-    }
-  } else {
+  if width > 4 {
     low_width = width - 4
     meant_high = meant >> low_width
     left_high = left >> low_width
     meant_low = u64(meant) & bits.low_mask(low_width)
     left_low = u64(left) & bits.low_mask(low_width)
     parts_of_check(tags[meant_high % 6], meant_low, tags[left_high % 6], left_low, low_width)
+
+    // The tag can't have changed, so the count went at least once around all six.
     tags_are_unordered(meant_high % 6, left_high % 6)
     parts_of_count(meant, low_width)
     parts_of_count(left, low_width)
@@ -38,10 +36,7 @@ proof fn tags_are_unordered(a: Int, b: Int) {
 
 proof fn parts_of_count(count: Size, low_width: Int) {
   require 1 <= low_width <= 52
-  claim count
-      == (count >> low_width) * (1 << low_width) + (u64(count) & bits.low_mask(low_width)) by {
-    cases low_width
-  }
+  claim count == (count >> low_width) * (1 << low_width) + (u64(count) & bits.low_mask(low_width))
 }
 
 // Each low bit that the tear left alone is one more zero that the data has to lose.
@@ -72,14 +67,10 @@ proof fn parts_of_check(
   prove kept.count_ones() <= kept by bits
   prove mask.count_ones() == low_width and mask + 1 == 1 << low_width
   bits.ones_split(missed, mask)
-  bits.ones_split(mask, missed)
 }
 
 proof fn a_lap_is_lost(meant_high: Int, meant_low: Int, left_high: Int, left_low: Int, unit: Int) {
   require unit >= 1, meant_high >= 0, left_high >= 0, meant_high % 6 == left_high % 6
   require left_low >= meant_low, left_high * unit + left_low < meant_high * unit + meant_low
   claim meant_high * unit - left_high * unit >= 6 * unit
-
-  prove meant_high > left_high
-  prove meant_high >= left_high + 6
 }
