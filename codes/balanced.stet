@@ -4,6 +4,8 @@
 // the numbers that are still possible are split between a zero and a one, in proportion to how many
 // of each are left to place. That takes linear time and no table, whatever the word's length.
 
+import ./bits
+
 // The coder works on the top of the number, and takes in another byte when its range is below this.
 const min_range: u64 = 1 << 56
 
@@ -35,6 +37,7 @@ fn longest_word(extra: Int) -> Size {
 // Fills `word` with the balanced word for the data, padded with ones.
 pub fn encode(data: [u8], data_bits: Size, edit word: [u8], word_bits: Size) {
   require data_bits >= 1, data.size == (data_bits + 7) / 8, word.size == (word_bits + 7) / 8
+  require Int(data[data.size - 1]) < 1 << (data_bits - 8 * (data.size - 1))
 
   // `range` numbers are still possible, and the data is the one at `offset` among them. Both leave
   // out the data's lowest `low_size` bytes.
@@ -64,6 +67,7 @@ pub fn encode(data: [u8], data_bits: Size, edit word: [u8], word_bits: Size) {
 // for one that encode never makes, this returns false and leaves rubbish in `data`.
 pub fn decode(word: [u8], word_bits: Size, edit data: [u8], data_bits: Size) -> Bool {
   require data_bits >= 1, data.size == (data_bits + 7) / 8, word.size == (word_bits + 7) / 8
+  require is_balanced(word, word_bits)
 
   // The data is the sum of the splits that encode skipped. `skipped` has those not yet added to it.
   var low_size: Size = data.size - 1
@@ -87,6 +91,14 @@ pub fn decode(word: [u8], word_bits: Size, edit data: [u8], data_bits: Size) -> 
 
   add(edit data[low_size..], skipped)
   range > 0
+}
+
+fn is_balanced(word: [u8], word_bits: Size) -> Bool {
+  require word.size == (word_bits + 7) / 8
+
+  last = word.last() else return false
+  is_padded = Int(~last) < 1 << (word_bits - 8 * (word.size - 1))
+  is_padded and bits.count_zeros(word) == word_bits / 2
 }
 
 // Returns range * part / whole, rounded down.

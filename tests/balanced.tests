@@ -1,4 +1,4 @@
-import berger { Layout, Unreadable }
+import berger { DataTooWide, Layout, Unreadable }
 import codec
 import random
 import ./helpers { blank, each_tear, number_data, random_data, to_bytes, zero_positions }
@@ -76,4 +76,10 @@ test "a word that stands for no data isn't decoded" {
 
 test "zeros in the padding don't make up for those that a word lacks" {
   expect Layout.balanced(2).check([each(0b0111_0111, 0b0111_0011)]) == :torn
+}
+
+test "data that's too wide and words that aren't balanced never reach the coder" {
+  layout = Layout.balanced(1)
+  expect layout.encode([0xfd]) fails DataTooWide { data_bits: 1 }
+  expect layout.decode([0x00]) fails Unreadable.torn
 }
