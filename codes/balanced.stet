@@ -4,6 +4,8 @@
 // the numbers that are still possible are split between a zero and a one, in proportion to how many
 // of each are left to place. That takes linear time and no table, whatever the word's length.
 
+part proofs/patterns
+
 import ./bits
 
 // The coder works on the top of the number, and takes in another byte when its range is below this.
@@ -13,6 +15,7 @@ const min_range: u64 = 1 << 56
 pub fn extra_bits(data_bits: Size) -> Size {
   require data_bits <= 1 << 36
   claim 1 <= result <= 19
+  claim has_room(data_bits + result, data_bits)
 
   var extra = 1
   while data_bits + extra > longest_word(extra) {
@@ -21,7 +24,26 @@ pub fn extra_bits(data_bits: Size) -> Size {
     extra += 1
   }
 
+  proof short_word_has_room(data_bits, extra)
   extra
+}
+
+// Whether there's a balanced word for each value of the data. Unless the data is one byte, which
+// the coder splits exactly, one word in 8192 has to be left over for its rounding to waste.
+pub spec fn has_room(word_bits: Int, data_bits: Int) -> Bool {
+  pow2(data_bits) <= word_count(word_bits)
+    and (data_bits <= 8 or 8192 * pow2(data_bits) <= 8191 * word_count(word_bits))
+}
+
+// The number of balanced words of this length.
+pub spec fn word_count(word_bits: Int) -> Int { patterns(word_bits / 2, word_bits - word_bits / 2) }
+
+// The number of ways to put so many zeros and ones in a row.
+spec fn patterns(zeros: Int, ones: Int) -> Int {
+  decreases zeros + ones
+  claim result >= 1
+
+  if zeros <= 0 or ones <= 0 { 1 } else { patterns(zeros - 1, ones) + patterns(zeros, ones - 1) }
 }
 
 // About one in sqrt(pi * (m + 1/4)) of the words of 2m bits is balanced, so m can be as large as

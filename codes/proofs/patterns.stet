@@ -1,0 +1,161 @@
+// Why a word that's no longer than `longest_word` has enough balanced patterns for its data.
+
+part of balanced
+
+// The patterns that begin with a zero, or with a one, are in proportion to how many there are.
+proof fn first_bit_shares(zeros: Int, ones: Int) {
+  require zeros >= 0, ones >= 0
+  claim zeros == 0 or patterns(zeros - 1, ones) * (zeros + ones) == patterns(zeros, ones) * zeros
+  claim ones == 0 or patterns(zeros, ones - 1) * (zeros + ones) == patterns(zeros, ones) * ones
+  decreases zeros + ones
+
+  if zeros > 0 and ones > 0 {
+    first_bit_shares(zeros - 1, ones)
+    first_bit_shares(zeros, ones - 1)
+    prove patterns(zeros, ones) == patterns(zeros - 1, ones) + patterns(zeros, ones - 1)
+    prove patterns(zeros, ones - 1) * zeros == patterns(zeros - 1, ones) * ones
+  }
+}
+
+proof fn next_even_word(half: Int) {
+  require half >= 0
+  claim patterns(half + 1, half + 1) * (half + 1) == patterns(half, half) * (4 * half + 2)
+
+  first_bit_shares(half + 1, half + 1)
+  first_bit_shares(half, half + 1)
+  prove patterns(half + 1, half + 1) == 2 * patterns(half, half + 1)
+}
+
+// So the share of all words that are balanced never rises with their length.
+proof fn each_bit_at_most_doubles(word_bits: Int, more: Int) {
+  require word_bits >= 0, more >= 0
+  claim word_count(word_bits + more) <= word_count(word_bits) * pow2(more)
+  decreases more
+
+  if more > 0 {
+    each_bit_at_most_doubles(word_bits, more - 1)
+    one_bit_at_most_doubles(word_bits + more - 1)
+  }
+}
+
+proof fn one_bit_at_most_doubles(word_bits: Int) {
+  require word_bits >= 0
+  claim word_count(word_bits + 1) <= 2 * word_count(word_bits)
+
+  half = word_bits / 2
+  first_bit_shares(half + 1, half + 1)
+  first_bit_shares(half, half + 1)
+  prove patterns(half + 1, half + 1) == 2 * patterns(half, half + 1)
+  prove patterns(half, half + 1) <= 2 * patterns(half, half)
+}
+
+proof fn small_words() {
+  claim patterns(1, 1) == 2 and patterns(4, 4) == 70 and patterns(20, 20) == 137_846_528_820
+
+  prove every half in 0..21 { patterns(half, half) == even_word_count(half) } by {
+    even_word_count_is_right(half)
+  }
+
+  prove even_word_count(20) == 137_846_528_820 by { unfold even_word_count(20) 21 }
+}
+
+spec fn even_word_count(half: Int) -> Int {
+  if half <= 0 { 1 } else { even_word_count(half - 1) * (4 * half - 2) / half }
+}
+
+proof fn even_word_count_is_right(half: Int) {
+  require half >= 0
+  claim patterns(half, half) == even_word_count(half)
+  decreases half
+
+  if half > 0 {
+    even_word_count_is_right(half - 1)
+    next_even_word(half - 1)
+  }
+}
+
+// Wallis's product. If p is the share of the words of 2m bits that are balanced, p^2 * (4m + 1)
+// rises with m, toward 4 / pi. By m = 20 it has passed 1.2731.
+proof fn wallis_lower_bound(half: Int) {
+  require half >= 20
+  claim 12_731 * square(pow2(2 * half)) <= 10_000 * square(patterns(half, half)) * (4 * half + 1)
+  decreases half
+
+  if half == 20 {
+    small_words()
+    pow2_is_shift(40)
+  } else {
+    wallis_lower_bound(half - 1)
+    next_even_word(half - 1)
+    prove pow2(2 * half) == 4 * pow2(2 * (half - 1))
+    wallis_rises(half, patterns(half - 1, half - 1), patterns(half, half))
+  }
+}
+
+spec fn square(n: Int) -> Int { n * n }
+
+proof fn wallis_rises(half: Int, before: Int, after: Int) {
+  require half >= 1, after * half == before * (4 * half - 2)
+  claim square(after) * (4 * half + 1) >= 16 * square(before) * (4 * half - 3)
+
+  prove square(after * half) == square(before * (4 * half - 2))
+  prove square(after) * (4 * half + 1) * square(half)
+    == square(before) * square(4 * half - 2) * (4 * half + 1)
+  prove square(after) * (4 * half + 1) * square(half)
+    == 16 * square(before) * (4 * half - 3) * square(half) + 4 * square(before)
+}
+
+proof fn longest_word_has_room(extra: Int) {
+  require 2 <= extra <= 19
+
+  spec longest = longest_word(extra)
+  claim 8192 * pow2(longest) <= 8191 * word_count(longest) * pow2(extra)
+
+  half = longest / 2
+  pow2_is_shift(extra)
+  if extra == 2 {
+    small_words()
+    pow2_is_shift(8)
+  } else {
+    prove half >= 20 and 11 * (4 * half + 1) <= 14 * square(pow2(extra)) by { cases extra }
+    wallis_lower_bound(half)
+    take_roots(pow2(longest), word_count(longest), 4 * half + 1, pow2(extra))
+  }
+}
+
+proof fn take_roots(all: Int, balanced: Int, length: Int, scale: Int) {
+  require balanced >= 0, scale >= 0
+  require 12_731 * square(all) <= 10_000 * square(balanced) * length,
+    11 * length <= 14 * square(scale)
+  claim 8192 * all <= 8191 * balanced * scale
+
+  mul_monotonic(11 * length, 14 * square(scale), square(balanced))
+  prove square(8192 * all) <= square(8191 * balanced * scale)
+  smaller_square(8192 * all, 8191 * balanced * scale)
+}
+
+proof fn smaller_square(a: Int, b: Int) {
+  require b >= 0, square(a) <= square(b)
+  claim a <= b
+}
+
+proof fn short_word_has_room(data_bits: Int, extra: Int) {
+  require data_bits >= 0, 1 <= extra <= 19, data_bits + extra <= longest_word(extra)
+  claim has_room(data_bits + extra, data_bits)
+
+  if extra > 1 {
+    word_bits = data_bits + extra
+    more = longest_word(extra) - word_bits
+    longest_word_has_room(extra)
+    each_bit_at_most_doubles(word_bits, more)
+    pow2_of_sum(data_bits, extra)
+    pow2_of_sum(word_bits, more)
+    mul_monotonic(word_count(word_bits + more), word_count(word_bits) * pow2(more), pow2(extra))
+    cancel(8192 * pow2(data_bits), 8191 * word_count(word_bits), pow2(extra) * pow2(more))
+  }
+}
+
+proof fn cancel(a: Int, b: Int, factor: Int) {
+  require factor > 0, a * factor <= b * factor
+  claim a <= b
+}
