@@ -42,6 +42,7 @@ pub type Layout {
 }
   claim @tail == Tail.of(@code, @data_bits, @check_bits)
   claim if @code is :full { @data_bits < 1 << @check_bits }
+  claim if @code is :balanced { @check_bits == balanced.extra_bits(@data_bits) }
 
 // A record's tail is its last eight bytes, or all of a shorter one, read as one word. The count and
 // the padding always lie within it. These are worked out once, so that a check only applies masks.
@@ -121,6 +122,8 @@ pub fn Layout.record_size(self) -> Size { (@record_bits() + 7) / 8 }
 
 // Returns the record to write to blank memory.
 pub fn Layout.encode(self, data: [u8]) -> List<u8> fails WrongSize | DataTooWide {
+  claim succeeds == @fits(data)
+
   var record = List.filled(@record_size(), u8(0))
   @encode_into(data, edit record)
   record
@@ -130,10 +133,7 @@ pub fn Layout.encode(self, data: [u8]) -> List<u8> fails WrongSize | DataTooWide
 pub fn Layout.encode_into(self, data: [u8], edit record: [u8]) fails WrongSize | DataTooWide {
   claim succeeds == (@fits(data) and record.size == @record_size())
   claim if fails { record == old record }
-  claim if succeeds and @code != :balanced {
-    @check(record) == :whole and @starts_with(record, data)
-  }
-
+  claim if succeeds { @check(record) == :whole and @holds(record, data) }
   claim never allocates
 
   check_size(data, @data_size())
@@ -148,7 +148,10 @@ pub fn Layout.encode_into(self, data: [u8], edit record: [u8]) fails WrongSize |
       bits.store(edit record[@tail.start..], tail | @trailer_for(@count_zeros(head, tail)))
       proof written_record_is_whole(self, data, record)
     }
-    :balanced => balanced.encode(data, @data_bits, edit record, @record_bits())
+    :balanced => {
+      balanced.encode(data, @data_bits, edit record, @record_bits())
+      proof whole_means_balanced(self, record)
+    }
   }
 }
 
@@ -219,6 +222,7 @@ pub fn Layout.decode_into(self, record: [u8], edit data: [u8]) fails WrongSize |
 
 fn Layout.of(code: Code, data_bits: DataBits, check_bits: CheckBits) -> Layout {
   proved require if code is :full { data_bits < 1 << check_bits }
+  proved require if code is :balanced { check_bits == balanced.extra_bits(data_bits) }
 
   Layout { code, data_bits, check_bits, tail: Tail.of(code, data_bits, check_bits) }
 }
@@ -274,6 +278,14 @@ inline fn check_size(bytes: [u8], expected: Size) {
 pub spec fn Layout.fits(self, data: [u8]) -> Bool {
   last = data.size - 1
   8 * last < @data_bits <= 8 * data.size and Int(data[last]) < 1 << (@data_bits - 8 * last)
+}
+
+// Whether this is the data that a whole record stands for.
+spec fn Layout.holds(self, record: [u8], data: [u8]) -> Bool {
+  match @code {
+    :full | :modular => @starts_with(record, data)
+    :balanced => balanced.number_for(record, @record_bits(), @data_bits) == little_endian(data)
+  }
 }
 
 // Whether the record's first bits are the data.

@@ -4,7 +4,7 @@
 // the numbers that are still possible are split between a zero and a one, in proportion to how many
 // of each are left to place. That takes linear time and no table, whatever the word's length.
 
-part proofs/patterns
+part proofs/patterns, proofs/rounding, proofs/words
 
 import ./bits
 
@@ -16,6 +16,8 @@ pub fn extra_bits(data_bits: Size) -> Size {
   require data_bits <= 1 << 36
   claim 1 <= result <= 19
   claim has_room(data_bits + result, data_bits)
+  claim never panics
+  claim terminates
 
   var extra = 1
   while data_bits + extra > longest_word(extra) {
@@ -48,8 +50,7 @@ spec fn patterns(zeros: Int, ones: Int) -> Int {
 
 // About one in sqrt(pi * (m + 1/4)) of the words of 2m bits is balanced, so m can be as large as
 // 4^extra / pi - 1/4. Taking pi as 22/7 gives the exact limit for up to six extra bits. It also
-// leaves 0.02% of a long word's patterns unused, and the coder needs that margin: its rounding
-// wastes a share of at most 2n * ln(n) / min_range of them, which is 0.005% at n = 2^36 bits.
+// leaves 0.02% of a long word's patterns unused, which is the margin that `has_room` asks for.
 fn longest_word(extra: Int) -> Size {
   require 1 <= extra <= 19
 
@@ -60,6 +61,13 @@ fn longest_word(extra: Int) -> Size {
 pub fn encode(data: [u8], data_bits: Size, edit word: [u8], word_bits: Size) {
   require data_bits >= 1, data.size == (data_bits + 7) / 8, word.size == (word_bits + 7) / 8
   require Int(data[data.size - 1]) < 1 << (data_bits - 8 * (data.size - 1))
+  proved require word_bits <= 1 << 37, has_room(word_bits, data_bits)
+  claim is_balanced(word, word_bits)
+  claim number_for(word, word_bits, data_bits) == little_endian(data)
+
+  spec first = Interval.first(word_bits, data_bits)
+  proof first_has_room(word_bits, data_bits)
+  proof top_byte_is_offset(data, word_bits, data_bits)
 
   // `range` numbers are still possible, and the data is the one at `offset` among them. Both leave
   // out the data's lowest `low_size` bytes.
@@ -68,20 +76,44 @@ pub fn encode(data: [u8], data_bits: Size, edit word: [u8], word_bits: Size) {
   var zeros_left = u64(word_bits / 2)
   word.fill(0xff)
   for at in 0..word_bits {
+    invariant first.after(word, at).is_held_in(range, low_size, zeros_left, word_bits - at)
+    invariant first.after(word, at).has_room() and first.after(word, at).has_data(data, offset)
+    invariant bits.is_blank_from(word, at)
+
+    spec before = word
+    spec interval = first.after(word, at)
+    spec var filling = interval
     while range < min_range and low_size > 0 {
+      invariant filling.is_held_in(range, low_size, zeros_left, word_bits - at)
+      invariant filling.filled() == interval.filled() and filling.has_data(data, offset)
+
+      prove offset < range
+      proof next_byte_joins_offset(filling, data, offset)
+      spec filling = filling.finer()
       low_size -= 1
       range <<= 8
       offset = (offset << 8) | data[low_size]
     }
 
+    prove zeros_left <= word_bits - at
     split = share(range, zeros_left, u64(word_bits - at))
+    prove split <= range
     is_zero = offset < split
     word[at / 8] ^= u8(is_zero) << (at % 8)
+    proof bits.one_bit_is_written(before, word, at, is_zero)
+    proof later_bits_are_ignored(first, before, word, at)
+    proof filling_keeps_room(interval)
+    proof parts_keep_room(filling, is_zero)
+    proof offset_picks_part(filling, data, offset)
     offset -= choose(is_zero, 0, split)
     range = choose(is_zero, split, range - split)
     zeros_left -= u64(is_zero)
   }
 
+  proof one_number_is_left(first.after(word, word_bits))
+  proof zeros_are_counted_down(first, word, word_bits)
+  proof balanced_by_bits(word, word_bits)
+  prove range == 1 and low_size == 0
   if range != 1 or low_size > 0 { panic("the word is too short to tell all data apart") }
 }
 
@@ -115,7 +147,13 @@ pub fn decode(word: [u8], word_bits: Size, edit data: [u8], data_bits: Size) -> 
   range > 0
 }
 
-fn is_balanced(word: [u8], word_bits: Size) -> Bool {
+// The value of the data that a word stands for, or none if its bits rule out every value.
+pub spec fn number_for(word: [u8], word_bits: Int, data_bits: Int) -> Int? {
+  last = Interval.first(word_bits, data_bits).after(word, word_bits)
+  if last.range > 0 { last.start } else { none }
+}
+
+pub fn is_balanced(word: [u8], word_bits: Size) -> Bool {
   require word.size == (word_bits + 7) / 8
 
   last = word.last() else return false
@@ -125,11 +163,15 @@ fn is_balanced(word: [u8], word_bits: Size) -> Bool {
 
 // Returns range * part / whole, rounded down.
 inline fn share(range: u64, part: u64, whole: u64) -> u64 {
+  claim result == range * part / whole
+
   range.mul_high(part).div_wide(range *% part, whole).0
 }
 
 // An `if` on a word's bits would be mispredicted half of the time.
 inline fn choose(condition: Bool, if_true: u64, if_false: u64) -> u64 {
+  claim result == if condition { if_true } else { if_false }
+
   if_false ^ ((if_true ^ if_false) & (u64(0) -% u64(condition)))
 }
 

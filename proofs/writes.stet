@@ -1,4 +1,4 @@
-// Lemmas about a record that has just been encoded with a count.
+// Lemmas about a record that has just been encoded.
 
 part of berger
 
@@ -108,4 +108,24 @@ proof fn stored_word_loads(bytes: [u8], low: u64, high: u64, loaded: u64) {
   prove every k in 0..8 {
     u8.wrap(loaded >> (8 * k)) == u8.wrap((low | high) >> (8 * k))
   }
+}
+
+proof fn whole_means_balanced(layout: Layout, record: [u8]) {
+  require layout.code is :balanced, record.size == layout.record_size()
+  claim (layout.label(record) == :whole) == balanced.is_balanced(record, layout.record_bits())
+
+  start = layout.tail.start
+  tail = layout.tail_of(record)
+  ones_in_parts(layout, record)
+  padding_is_in_last_byte(record[start..], tail, layout.record_bits() - 8 * start)
+}
+
+proof fn padding_is_in_last_byte(bytes: [u8], word: u64, width: Int) {
+  require bits.is_word_of(word, bytes), 1 <= width, 8 * bytes.size - 8 < width <= 8 * bytes.size
+
+  spec last = bytes.size - 1
+  spec used = bits.low_mask(width)
+  spec padding = bits.low_mask(8 * bytes.size) & ~used
+  claim (word & ~used == padding) == (Int(~bytes[last]) < 1 << (width - 8 * last))
+  claim used.count_ones() + padding.count_ones() == 8 * bytes.size
 }

@@ -58,3 +58,76 @@ pub proof fn covering_word(upper_word: u64, upper: [u8], lower_word: u64, lower:
 pub proof fn ones_split(word: u64, mask: u64) {
   claim (word & mask).count_ones() + (~word & mask).count_ones() == mask.count_ones()
 }
+
+pub spec fn is_zero_at(bytes: [u8], at: Int) -> Bool {
+  0 <= at < 8 * bytes.size and (bytes[at / 8] >> (at % 8)) & 1 == 0
+}
+
+pub spec fn is_blank_from(bytes: [u8], start: Int) -> Bool {
+  every at in start..8 * bytes.size { not is_zero_at(bytes, at) }
+}
+
+pub spec fn zeros_before(bytes: [u8], end: Int) -> Int {
+  claim 0 <= result <= max(end, 0)
+
+  if end <= 0 {
+    0
+  } else {
+    zeros_before(bytes, end - 1) + Int(is_zero_at(bytes, end - 1))
+  }
+}
+
+pub proof fn zeros_between(bytes: [u8], start: Int, end: Int) {
+  require 0 <= start <= end
+
+  spec zeros = zeros_before(bytes, end) - zeros_before(bytes, start)
+  claim 0 <= zeros <= end - start
+  claim if every at in start..end { not is_zero_at(bytes, at) } { zeros == 0 }
+
+  decreases end
+
+  if start < end { zeros_between(bytes, start, end - 1) }
+}
+
+pub proof fn zeros_by_bytes(bytes: [u8], size: Int) {
+  require 0 <= size <= bytes.size
+  claim zeros_before(bytes, 8 * size) == 8 * size - ones_in(bytes[..size])
+  decreases size
+
+  if size > 0 {
+    zeros_by_bytes(bytes, size - 1)
+    zeros_of_byte(bytes, size - 1)
+  }
+}
+
+proof fn zeros_of_byte(bytes: [u8], at: Int) {
+  require 0 <= at < bytes.size
+  claim zeros_before(bytes, 8 * at + 8) == zeros_before(bytes, 8 * at) + 8 - bytes[at].count_ones()
+}
+
+// Whether the last byte is all ones after its lowest `used` bits.
+pub proof fn blank_end(bytes: [u8], used: Int) {
+  require bytes.size >= 1, 1 <= used <= 8
+
+  spec last = bytes.size - 1
+  claim is_blank_from(bytes, 8 * last + used) == (Int(~bytes[last]) < 1 << used)
+
+  prove every k in 0..8 {
+    is_zero_at(bytes, 8 * last + k) == ((bytes[last] >> k) & 1 == 0)
+  }
+
+  prove (Int(~bytes[last]) < 1 << used)
+    == every k in 0..8 { k < used or (bytes[last] >> k) & 1 == 1 }
+}
+
+pub proof fn one_bit_is_written(before: [u8], after: [u8], at: Int, is_zero: Bool) {
+  require 0 <= at < 8 * before.size, is_blank_from(before, at)
+  require after == before.with_item_at(at / 8, before[at / 8] ^ (u8(is_zero) << (at % 8)))
+  claim every other in 0..at { is_zero_at(after, other) == is_zero_at(before, other) }
+  claim is_zero_at(after, at) == is_zero and is_blank_from(after, at + 1)
+
+  prove not is_zero_at(before, at)
+  prove every other in 0..8 * before.size {
+    other == at or is_zero_at(after, other) == is_zero_at(before, other)
+  }
+}
