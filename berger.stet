@@ -123,6 +123,9 @@ pub fn Layout.record_size(self) -> Size { (@record_bits() + 7) / 8 }
 // Returns the record to write to blank memory.
 pub fn Layout.encode(self, data: [u8]) -> List<u8> fails WrongSize | DataTooWide {
   claim succeeds == @fits(data)
+  claim if succeeds { @is_whole(result) and @holds(result, data) }
+  claim never panics
+  claim terminates
 
   var record = List.filled(@record_size(), u8(0))
   @encode_into(data, edit record)
@@ -133,7 +136,9 @@ pub fn Layout.encode(self, data: [u8]) -> List<u8> fails WrongSize | DataTooWide
 pub fn Layout.encode_into(self, data: [u8], edit record: [u8]) fails WrongSize | DataTooWide {
   claim succeeds == (@fits(data) and record.size == @record_size())
   claim if fails { record == old record }
-  claim if succeeds { @check(record) == :whole and @holds(record, data) }
+  claim if succeeds { @is_whole(record) and @holds(record, data) }
+  claim never panics
+  claim terminates
   claim never allocates
 
   check_size(data, @data_size())
@@ -185,6 +190,11 @@ pub fn Layout.check_all(self, memory: [u8]) -> List<Label> fails WrongSize {
 
 // Returns the data of a whole record.
 pub fn Layout.decode(self, record: [u8]) -> List<u8> fails WrongSize | Unreadable {
+  claim succeeds == (@is_whole(record) and @is_used(record))
+  claim if succeeds { result.size == @data_size() and @holds(record, result) }
+  claim never panics
+  claim terminates
+
   var data = List.filled(@data_size(), u8(0))
   @decode_into(record, edit data)
   data
@@ -192,13 +202,10 @@ pub fn Layout.decode(self, record: [u8]) -> List<u8> fails WrongSize | Unreadabl
 
 // Like decode, but fills a buffer of the caller's. After a failure, the buffer may hold anything.
 pub fn Layout.decode_into(self, record: [u8], edit data: [u8]) fails WrongSize | Unreadable {
-  spec is_whole = record.size == @record_size() and @check(record) == :whole
-
-  claim if succeeds { is_whole }
-  claim if is_whole and @code != :balanced and data.size == @data_size() {
-    succeeds and @starts_with(record, data)
-  }
-
+  claim succeeds == (@is_whole(record) and @is_used(record) and data.size == @data_size())
+  claim if succeeds { @holds(record, data) }
+  claim never panics
+  claim terminates
   claim never allocates
 
   check_size(data, @data_size())
@@ -214,6 +221,7 @@ pub fn Layout.decode_into(self, record: [u8], edit data: [u8]) fails WrongSize |
       data[data.size - 1] &= @last_data_mask()
     }
     :balanced => {
+      proof whole_means_balanced(self, record)
       is_used = balanced.decode(record, @record_bits(), edit data, @data_bits)
       if not is_used { fail Unreadable.unused_word }
     }
@@ -278,6 +286,13 @@ inline fn check_size(bytes: [u8], expected: Size) {
 pub spec fn Layout.fits(self, data: [u8]) -> Bool {
   last = data.size - 1
   8 * last < @data_bits <= 8 * data.size and Int(data[last]) < 1 << (@data_bits - 8 * last)
+}
+
+spec fn Layout.is_whole(self, record: [u8]) -> Bool { @check(record) returns :whole }
+
+// Whether a whole record stands for any data.
+spec fn Layout.is_used(self, record: [u8]) -> Bool {
+  @code != :balanced or balanced.number_for(record, @record_bits(), @data_bits) is not none
 }
 
 // Whether this is the data that a whole record stands for.

@@ -36,10 +36,14 @@ pub proof fn promised_tears_are_caught(layout: Layout, record: [u8], memory: [u8
   }
 }
 
-pub proof fn counted_records_read_back(layout: Layout, data: [u8]) {
-  require layout.code != :balanced, layout.fits(data)
+pub proof fn records_read_back(layout: Layout, data: [u8]) {
+  require layout.fits(data)
   claim layout.check(layout.encode(data)) == :whole
   claim layout.decode(layout.encode(data)) == data
+
+  if layout.encode(data) returns record and layout.decode(record) returns decoded {
+    record_holds_one_value(layout, record, data, decoded)
+  }
 }
 
 // This doesn't rely on what a layout says of itself, or on how the planner compares guarantees.

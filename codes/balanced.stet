@@ -64,6 +64,8 @@ pub fn encode(data: [u8], data_bits: Size, edit word: [u8], word_bits: Size) {
   proved require word_bits <= 1 << 37, has_room(word_bits, data_bits)
   claim is_balanced(word, word_bits)
   claim number_for(word, word_bits, data_bits) == little_endian(data)
+  claim never panics
+  claim terminates
 
   spec first = Interval.first(word_bits, data_bits)
   proof first_has_room(word_bits, data_bits)
@@ -122,20 +124,42 @@ pub fn encode(data: [u8], data_bits: Size, edit word: [u8], word_bits: Size) {
 pub fn decode(word: [u8], word_bits: Size, edit data: [u8], data_bits: Size) -> Bool {
   require data_bits >= 1, data.size == (data_bits + 7) / 8, word.size == (word_bits + 7) / 8
   require is_balanced(word, word_bits)
+  claim number_for(word, word_bits, data_bits) == if result { little_endian(data) } else { none }
+  claim never panics
+  claim terminates
+
+  spec first = Interval.first(word_bits, data_bits)
+  proof first_holds_all_data(word_bits, data_bits)
+  proof pow2_is_shift(data_bits - 8 * (data.size - 1))
 
   // The data is the sum of the splits that encode skipped. `skipped` has those not yet added to it.
   var low_size: Size = data.size - 1
   var range = u64(1) << (data_bits - 8 * low_size), skipped = u64(0)
   var zeros_left = u64(word_bits / 2)
   data.fill(0)
+  proof zero_bytes_are_zero(data)
   for at in 0..word_bits {
+    invariant first.after(word, at).is_held_in(range, low_size, zeros_left, word_bits - at)
+    invariant first.after(word, at).start == little_endian(data) + skipped * pow256(low_size)
+    invariant skipped + range <= u64.max_value()
+
+    spec interval = first.after(word, at)
+    spec var filling = interval
+    proof interval_stays_in_data(word, word_bits, data_bits, at)
     while range < min_range and low_size > 0 {
-      add(edit data[low_size..], skipped)
+      invariant filling.is_held_in(range, low_size, zeros_left, word_bits - at)
+      invariant filling.filled() == interval.filled()
+      invariant interval.start == little_endian(data) + skipped * pow256(low_size)
+      invariant skipped + range <= u64.max_value()
+
+      spec filling = filling.finer()
+      add(edit data, low_size, skipped)
       skipped = 0
       low_size -= 1
       range <<= 8
     }
 
+    proof interval_stays_in_data(word, word_bits, data_bits, at + 1)
     split = share(range, zeros_left, u64(word_bits - at))
     is_zero = (word[at / 8] >> (at % 8)) & 1 == 0
     skipped += choose(is_zero, 0, split)
@@ -143,7 +167,8 @@ pub fn decode(word: [u8], word_bits: Size, edit data: [u8], data_bits: Size) -> 
     zeros_left -= u64(is_zero)
   }
 
-  add(edit data[low_size..], skipped)
+  proof interval_stays_in_data(word, word_bits, data_bits, word_bits)
+  add(edit data, low_size, skipped)
   range > 0
 }
 
@@ -163,7 +188,9 @@ pub fn is_balanced(word: [u8], word_bits: Size) -> Bool {
 
 // Returns range * part / whole, rounded down.
 inline fn share(range: u64, part: u64, whole: u64) -> u64 {
+  proved require part <= whole, whole >= 1
   claim result == range * part / whole
+  claim never panics
 
   range.mul_high(part).div_wide(range *% part, whole).0
 }
@@ -175,11 +202,23 @@ inline fn choose(condition: Bool, if_true: u64, if_false: u64) -> u64 {
   if_false ^ ((if_true ^ if_false) & (u64(0) -% u64(condition)))
 }
 
-// Adds to a little-endian number that has room for the sum.
-inline fn add(edit number: [u8], amount: u64) {
-  var carry = amount, at: Size = 0
+// Adds to a little-endian number, from its byte `start` up.
+inline fn add(edit number: [u8], start: Size, amount: u64) {
+  spec total = little_endian(old number) + amount * pow256(start)
+  proved require little_endian(number) + amount * pow256(start) < pow256(number.size)
+  claim little_endian(number) == total
+  claim never panics
+  claim terminates
+
+  var carry = amount, at = start
   while carry > 0 {
+    invariant little_endian(number) + carry * pow256(at) == total
+
+    proof carry_is_inside(carry, at, number.size)
+    prove at < number.size
     sum = (carry & 0xff) + number[at]
+    proof one_byte_changes(number, at, u8.wrap(sum))
+    proof carry_moves_up(carry, number[at], at)
     number[at] = u8.wrap(sum)
     carry = (carry >> 8) + (sum >> 8)
     at += 1

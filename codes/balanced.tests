@@ -40,6 +40,6 @@ test "each small number has one word, and the other balanced words are refused" 
 
 test "a sum carries through every byte" {
   var number = List.filled(12, u8(0xff)) + [0]
-  add(edit number, 1)
+  add(edit number, 0, 1)
   expect number == List.filled(12, u8(0)) + [1]
 }

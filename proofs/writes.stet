@@ -129,3 +129,10 @@ proof fn padding_is_in_last_byte(bytes: [u8], word: u64, width: Int) {
   claim (word & ~used == padding) == (Int(~bytes[last]) < 1 << (width - 8 * last))
   claim used.count_ones() + padding.count_ones() == 8 * bytes.size
 }
+
+proof fn record_holds_one_value(layout: Layout, record: [u8], a: [u8], b: [u8]) {
+  require a.size == b.size, layout.holds(record, a), layout.holds(record, b)
+  claim a == b
+
+  little_endian_same(a, b)
+}

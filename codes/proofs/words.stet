@@ -32,6 +32,8 @@ proof fn later_bits_are_ignored(first: Interval, a: [u8], b: [u8], count: Int) {
 
 proof fn zeros_are_counted_down(first: Interval, word: [u8], count: Int) {
   claim first.after(word, count).zeros == first.zeros - bits.zeros_before(word, count)
+  claim first.after(word, count).ones
+    == first.ones - (max(count, 0) - bits.zeros_before(word, count))
   decreases count
 
   if count > 0 { zeros_are_counted_down(first, word, count - 1) }
@@ -78,4 +80,85 @@ proof fn offset_picks_part(interval: Interval, data: [u8], offset: Int) {
   spec is_zero = offset < interval.split()
   claim interval.part(is_zero)
     .has_data(data, if is_zero { offset } else { offset - interval.split() })
+}
+
+// Whatever balanced word is decoded, the counts never run out and the sum never outgrows the data.
+proof fn interval_stays_in_data(word: [u8], word_bits: Size, data_bits: Size, count: Int) {
+  require data_bits >= 1, word.size == (word_bits + 7) / 8, word.size <= 1 << 48
+  require is_balanced(word, word_bits), 0 <= count <= word_bits
+
+  spec first = Interval.first(word_bits, data_bits)
+  claim first.after(word, count).is_below(pow256((data_bits + 7) / 8))
+
+  decreases count
+
+  balanced_by_bits(word, word_bits)
+  zeros_are_counted_down(first, word, count)
+  bits.zeros_between(word, count, word_bits)
+  if count == 0 {
+    first_holds_all_data(word_bits, data_bits)
+    bytes_to_bits((data_bits + 7) / 8)
+    pow2_grows(data_bits, 8 * ((data_bits + 7) / 8))
+  } else {
+    interval_stays_in_data(word, word_bits, data_bits, count - 1)
+    part_stays_below(
+      first.after(word, count - 1).filled(),
+      bits.is_zero_at(word, count - 1),
+      pow256((data_bits + 7) / 8),
+    )
+  }
+}
+
+spec fn Interval.is_below(self, limit: Int) -> Bool {
+  @zeros >= 0 and @ones >= 0 and @width() >= 0 and @start + max(@width(), 1) <= limit
+}
+
+proof fn part_stays_below(interval: Interval, is_zero: Bool, limit: Int) {
+  spec part = interval.part(is_zero)
+
+  require interval.is_below(limit), part.zeros >= 0, part.ones >= 0
+
+  claim part.is_below(limit)
+
+  prove interval.range >= 0
+  prove 0 <= interval.split() <= interval.range
+  prove is_zero or interval.range == 0 or interval.split() < interval.range
+}
+
+proof fn zero_bytes_are_zero(bytes: [u8]) {
+  require every byte in bytes { byte == 0 }
+  claim little_endian(bytes) == 0
+
+  if bytes.size > 0 { zero_bytes_are_zero(bytes[1..]) }
+}
+
+proof fn one_byte_changes(bytes: [u8], at: Int, byte: u8) {
+  require 0 <= at < bytes.size
+  claim little_endian(bytes.with_item_at(at, byte))
+    == little_endian(bytes) + (Int(byte) - Int(bytes[at])) * pow256(at)
+  decreases at
+
+  if at > 0 {
+    one_byte_changes(bytes[1..], at - 1, byte)
+    prove bytes.with_item_at(at, byte)[1..] == bytes[1..].with_item_at(at - 1, byte)
+  } else {
+    prove bytes.with_item_at(at, byte)[1..] == bytes[1..]
+  }
+}
+
+proof fn carry_moves_up(carry: u64, byte: u8, at: Size) {
+  spec sum = (carry & 0xff) + byte
+  claim (carry + byte) * pow256(at)
+    == u8.wrap(sum) * pow256(at) + ((carry >> 8) + (sum >> 8)) * pow256(at + 1)
+
+  prove carry + byte == u8.wrap(sum) + 256 * ((carry >> 8) + (sum >> 8))
+}
+
+proof fn carry_is_inside(carry: Int, at: Size, size: Size) {
+  require carry >= 1, carry * pow256(at) < pow256(size)
+  claim at < size
+
+  bytes_to_bits(at)
+  bytes_to_bits(size)
+  if size <= at { pow2_grows(8 * size, 8 * at) }
 }
