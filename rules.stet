@@ -46,6 +46,22 @@ pub proof fn records_read_back(layout: Layout, data: [u8]) {
   }
 }
 
+// The tear claims above suppose a whole record. This one starts from the data.
+pub proof fn unfinished_writes_are_torn(layout: Layout, data: [u8], memory: [u8]) {
+  require layout.fits(data), is_unfinished_write(memory, layout.encode(data))
+  require if layout.guarantee() is :up_to(limit) {
+    missed_bits(memory, layout.encode(data)) <= limit
+  }
+
+  claim layout.check(memory) == if every byte in memory { byte == 0xff } { :blank } else { :torn }
+  claim layout.decode(memory) fails
+
+  match layout.code {
+    :full | :balanced => every_tear_is_caught(layout, layout.encode(data), memory)
+    :modular => promised_tears_are_caught(layout, layout.encode(data), memory)
+  }
+}
+
 // This doesn't rely on what a layout says of itself, or on how the planner compares guarantees.
 pub proof fn plans_catch_what_was_asked(
   data_bits: DataBits,
