@@ -30,6 +30,12 @@ pub fn plan(data_bits: DataBits, spare_bits: Size, required: Guarantee = :every_
   claim if succeeds { result.guarantee().covers(required) }
   claim fails == (spare_bits < spare_bits_needed(data_bits, required))
   claim if spare_bits >= Layout.full(data_bits).check_bits { succeeds and result.code == :full }
+  claim if fails TooFewSpareBits { needed, available } {
+    needed == spare_bits_needed(data_bits, required) and available == spare_bits
+  }
+
+  claim never panics
+  claim terminates
 
   full_count = Layout.full(data_bits)
   if full_count.check_bits <= spare_bits { return full_count }
@@ -48,6 +54,9 @@ pub fn plan(data_bits: DataBits, spare_bits: Size, required: Guarantee = :every_
 // Returns the fewest spare bits with which plan succeeds. It's never 0, since data that's all ones
 // has to differ from blank memory.
 pub fn spare_bits_needed(data_bits: DataBits, required: Guarantee = :every_tear) -> CheckBits {
+  claim never panics
+  claim terminates
+
   for_every_tear = min(Layout.full(data_bits).check_bits, Layout.balanced(data_bits).check_bits)
   for width in 1..for_every_tear {
     if Layout.modular(data_bits, width).guarantee().covers(required) { return width }

@@ -84,3 +84,26 @@ pub proof fn plans_catch_what_was_asked(
     }
   }
 }
+
+// This doesn't rely on `spare_bits_needed`, or on how the planner compares guarantees.
+pub proof fn plans_are_found_if_any_layout_will_do(
+  layout: Layout,
+  spare_bits: Size,
+  required: Guarantee,
+) {
+  require if layout.guarantee() is :up_to(caught) { required is :up_to(limit) and limit <= caught }
+  claim if layout.check_bits <= spare_bits { plan(layout.data_bits, spare_bits, required) succeeds }
+  claim spare_bits_needed(layout.data_bits, required) <= layout.check_bits
+}
+
+// Nor can the layouts themselves ask for more bits than their codes need.
+pub proof fn plans_are_found_if_a_code_has_room(
+  data_bits: DataBits,
+  spare_bits: Size,
+  required: Guarantee,
+) {
+  spec count_fits = data_bits < 1 << min(spare_bits, 62)
+  spec words_suffice = balanced.has_plenty_of_room(data_bits + spare_bits, data_bits)
+  claim if count_fits { plan(data_bits, spare_bits, required).code == :full }
+  claim if words_suffice { plan(data_bits, spare_bits, required) succeeds }
+}

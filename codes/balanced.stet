@@ -16,13 +16,17 @@ pub fn extra_bits(data_bits: Size) -> Size {
   require data_bits <= 1 << 36
   claim 1 <= result <= 19
   claim has_room(data_bits + result, data_bits)
+  claim every fewer in 0..result { not has_plenty_of_room(data_bits + fewer, data_bits) }
   claim never panics
   claim terminates
 
+  proof long_word_lacks_room(data_bits, 0)
   var extra = 1
   while data_bits + extra > longest_word(extra) {
+    invariant every fewer in 0..extra { not has_plenty_of_room(data_bits + fewer, data_bits) }
     decreases 19 - extra
 
+    proof long_word_lacks_room(data_bits, extra)
     extra += 1
   }
 
@@ -35,6 +39,11 @@ pub fn extra_bits(data_bits: Size) -> Size {
 pub spec fn has_room(word_bits: Int, data_bits: Int) -> Bool {
   pow2(data_bits) <= word_count(word_bits)
     and (data_bits <= 8 or 8192 * pow2(data_bits) <= 8191 * word_count(word_bits))
+}
+
+// Whether the balanced words outnumber the values of the data by at least 0.1%.
+pub spec fn has_plenty_of_room(word_bits: Int, data_bits: Int) -> Bool {
+  1000 * word_count(word_bits) >= 1001 * pow2(data_bits)
 }
 
 // The number of balanced words of this length.

@@ -30,6 +30,18 @@ test "a balanced word needs fewer check bits than a full count" {
   expect sizes.map(n => Layout.full(n).check_bits) == [4, 6, 7, 7, 9, 13]
 }
 
+// The proofs leave a little freedom here, but stored records depend on each of these.
+test "a balanced word takes another check bit at just these sizes" {
+  largest = [
+    1, 6, 37, 158, 645, 2600, 10_417, 41_696, 166_809, 667_264, 2_669_091, 10_676_396, 42_705_627,
+    170_822_548, 683_290_235, 2_733_160_990, 10_932_644_007, 43_730_576_086,
+  ]
+  for fewer, data_bits in largest {
+    expect Layout.balanced(data_bits).check_bits == fewer + 1
+    expect Layout.balanced(data_bits + 1).check_bits == fewer + 2
+  }
+}
+
 test "a balanced word is half zeros, and reads back" (data_bits: SomeBits, seed: u32) {
   layout = Layout.balanced(data_bits)
   expect_round_trip(layout, random_data(data_bits, seed))

@@ -1,4 +1,5 @@
-// Why a word that's no longer than `longest_word` has enough balanced patterns for its data.
+// Why a word that's no longer than `longest_word` has enough balanced patterns for its data, and
+// a longer one has few or none to spare.
 
 part of balanced
 
@@ -152,6 +153,91 @@ proof fn short_word_has_room(data_bits: Int, extra: Int) {
     pow2_of_sum(word_bits, more)
     mul_monotonic(word_count(word_bits + more), word_count(word_bits) * pow2(more), pow2(extra))
     cancel(8192 * pow2(data_bits), 8191 * word_count(word_bits), pow2(extra) * pow2(more))
+  }
+}
+
+// With 1/80 added to the length, the product falls with m instead, so that bounds it from above.
+proof fn wallis_upper_bound(half: Int) {
+  require half >= 20
+  claim 10 * square(patterns(half, half)) * (320 * half + 81) <= 1019 * square(pow2(2 * half))
+  decreases half
+
+  if half == 20 {
+    small_words()
+    pow2_is_shift(40)
+  } else {
+    wallis_upper_bound(half - 1)
+    next_even_word(half - 1)
+    prove pow2(2 * half) == 4 * pow2(2 * (half - 1))
+    wallis_falls(half, patterns(half - 1, half - 1), patterns(half, half))
+  }
+}
+
+proof fn wallis_falls(half: Int, before: Int, after: Int) {
+  require half >= 21, after * half == before * (4 * half - 2)
+  claim square(after) * (320 * half + 81) <= 16 * square(before) * (320 * half - 239)
+
+  prove square(after * half) == square(before * (4 * half - 2))
+  prove square(after) * (320 * half + 81) * square(half)
+    == square(before) * square(4 * half - 2) * (320 * half + 81)
+  prove square(after) * (320 * half + 81) * square(half)
+    == 16 * square(before) * (320 * half - 239) * square(half) - square(before) * (16 * half - 324)
+
+  mul_nonnegative(square(before), 16 * half - 324)
+  cancel(square(after) * (320 * half + 81), 16 * square(before) * (320 * half - 239), square(half))
+}
+
+proof fn too_long_word_lacks_room(extra: Int) {
+  require 1 <= extra <= 19
+
+  spec word_bits = longest_word(extra) + 1
+  claim 1000 * word_count(word_bits) * pow2(extra) < 1001 * pow2(word_bits)
+
+  half = (word_bits + 1) / 2
+  first_bit_shares(half, half)
+  prove patterns(half, half) == 2 * word_count(word_bits)
+  pow2_is_shift(extra)
+  if extra <= 2 {
+    small_words()
+    next_even_word(half - 1)
+    pow2_is_shift(word_bits)
+  } else {
+    prove half >= 20 and 11 * (320 * half + 81) >= 1120 * square(pow2(extra)) by { cases extra }
+    wallis_upper_bound(half)
+    take_upper_roots(pow2(2 * half), patterns(half, half), 320 * half + 81, pow2(extra))
+    prove pow2(2 * half) == 2 * pow2(word_bits)
+  }
+}
+
+proof fn take_upper_roots(all: Int, balanced: Int, length: Int, scale: Int) {
+  require all >= 1,
+    10 * square(balanced) * length <= 1019 * square(all),
+    11 * length >= 1120 * square(scale)
+  claim 1000 * balanced * scale < 1001 * all
+
+  mul_monotonic(1120 * square(scale), 11 * length, square(balanced))
+  prove square(1000 * balanced * scale) < square(1001 * all)
+  smaller_square(1000 * balanced * scale, 1001 * all)
+}
+
+proof fn long_word_lacks_room(data_bits: Int, extra: Int) {
+  require data_bits >= 0, 0 <= extra <= 19, extra == 0 or data_bits + extra > longest_word(extra)
+
+  spec word_bits = data_bits + extra
+  claim not has_plenty_of_room(word_bits, data_bits)
+
+  if extra == 0 {
+    each_bit_at_most_doubles(0, data_bits)
+  } else {
+    shortest = longest_word(extra) + 1
+    more = word_bits - shortest
+    too_long_word_lacks_room(extra)
+    each_bit_at_most_doubles(shortest, more)
+    pow2_of_sum(data_bits, extra)
+    pow2_of_sum(shortest, more)
+    mul_monotonic(word_count(word_bits), word_count(shortest) * pow2(more), pow2(extra))
+    mul_monotonic(1000 * word_count(shortest) * pow2(extra) + 1, 1001 * pow2(shortest), pow2(more))
+    prove 1000 * word_count(word_bits) * pow2(extra) < 1001 * pow2(data_bits) * pow2(extra)
   }
 }
 
