@@ -36,6 +36,19 @@ pub proof fn promised_tears_are_caught(layout: Layout, record: [u8], memory: [u8
   }
 }
 
+// A promise of one more bit would be false, for data that's too long for a full count of this
+// width.
+pub proof fn modular_promise_is_exact(layout: Layout) {
+  require layout.code is :modular, layout.data_bits >= 1 << layout.check_bits
+  claim layout.guarantee() is :up_to(limit) and any meant in 0..=layout.data_bits {
+    any left in 0..meant {
+      modular.hidden_tear(meant, left, layout.check_bits) == limit + 1
+    }
+  }
+
+  modular.smallest_hidden_tear(layout.check_bits, layout.data_bits)
+}
+
 pub proof fn records_read_back(layout: Layout, data: [u8]) {
   require layout.fits(data)
   claim layout.check(layout.encode(data)) == :whole

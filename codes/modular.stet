@@ -37,3 +37,14 @@ pub fn missed_bits_caught(width: Int) -> Size {
     else => 5 * (1 << (width - 4)) + width - 4
   }
 }
+
+// A tear takes the data from `meant` zeros to `left`. If it can also turn the check into the right
+// one, this is how many bits it misses in all.
+pub spec fn hidden_tear(meant: Size, left: Size, width: Int) -> Int? {
+  require 1 <= width <= 56
+
+  meant_check = check_for(meant, width)
+  left_check = check_for(left, width)
+  if left_check & meant_check != meant_check { return none }
+  meant - left + (left_check ^ meant_check).count_ones()
+}

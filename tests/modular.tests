@@ -1,5 +1,8 @@
 import berger { CheckBits, Layout }
-import ./helpers { binary, blank, each_tear, number_data, random_data, to_bits, to_bytes }
+import ./helpers {
+  binary, blank, each_tear, number_data, random_data, to_bits, to_bytes, with_missed,
+  zero_positions,
+}
 
 type SomeBits = Int where 1 <= it <= 1100
 
@@ -58,6 +61,33 @@ test "each width catches exactly as many missed bits as it promises" {
   layout = Layout.modular(512, check_bits)
   expect layout.guarantee() == :up_to(caught)
   expect smallest_hidden_tear(layout) == caught + 1
+}
+
+test "every width promises what Bose and Lin's codes do" {
+  promises = [
+    1, 2, 3, 6, 11, 22, 43, 84, 165, 326, 647, 1288, 2569, 5130, 10_251, 20_492, 40_973, 81_934,
+    163_855, 327_696, 655_377, 1_310_738, 2_621_459, 5_242_900, 10_485_781, 20_971_542, 41_943_063,
+    83_886_104, 167_772_185, 335_544_346, 671_088_667, 1_342_177_308, 2_684_354_589, 5_368_709_150,
+    10_737_418_271, 21_474_836_512, 42_949_672_993,
+  ]
+  expect CheckBits.of(promises.size + 1) is none
+  for fewer, caught in promises {
+    expect Layout.modular(512, fewer + 1).guarantee() == :up_to(caught)
+  }
+}
+
+test "a tear of one more bit than was promised can pass as whole" {
+  check_bits = each(5..=18)
+  layout = Layout.modular(1 << check_bits, check_bits)
+  :up_to(caught) = layout.guarantee() else panic("a modular count has a limit")
+  records = [6 << (check_bits - 4), (1 << (check_bits - 4)) - 1].map(zeros => {
+    layout.encode(to_bytes(List.filled_by(layout.data_bits, i => i >= zeros), false))
+  })
+
+  is_cleared = to_bits(records[1]).map(bit => not bit)
+  missed = zero_positions(records[0]).filter(i => not is_cleared[i])
+  expect missed.size == caught + 1
+  expect layout.check(with_missed(records[0], missed)) == :whole
 }
 
 test "a modular count catches every promised tear of every small record" {

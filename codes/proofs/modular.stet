@@ -1,4 +1,4 @@
-// Why a tear that a modular count doesn't catch has to be large.
+// Why a tear that a modular count doesn't catch has to be large, and that it needs to be no larger.
 
 part of modular
 
@@ -26,6 +26,31 @@ pub proof fn hidden_tear_is_large(meant: Size, left: Size, width: Int) {
     parts_of_count(meant, low_width)
     parts_of_count(left, low_width)
     a_lap_is_lost(meant_high, meant_low, left_high, left_low, 1 << low_width)
+  }
+}
+
+// The count has just wrapped around, and the tear takes it back to the last one with the same tag.
+pub proof fn smallest_hidden_tear(width: Int, data_bits: Size) {
+  require 1 <= width <= 56, data_bits >= 1 << width
+  claim any meant in 0..=data_bits {
+    any left in 0..meant {
+      hidden_tear(meant, left, width) == missed_bits_caught(width) + 1
+    }
+  }
+
+  (tag_count, low_width) = if width <= 3 {
+    (1, width)
+  } else if width == 4 {
+    (2, 2)
+  } else {
+    (6, width - 4)
+  }
+
+  lap = tag_count * (1 << low_width)
+  last = (1 << low_width) - 1
+  prove last < lap <= data_bits
+      and hidden_tear(lap, last, width) == missed_bits_caught(width) + 1 by {
+    cases width
   }
 }
 
