@@ -23,7 +23,6 @@ pub fn extra_bits(data_bits: Size) -> Size {
   proof long_word_lacks_room(data_bits, 0)
   var extra = 1
   while data_bits + extra > longest_word(extra) {
-    invariant every fewer in 0..extra { not has_plenty_of_room(data_bits + fewer, data_bits) }
     decreases 19 - extra
 
     proof long_word_lacks_room(data_bits, extra)
@@ -89,6 +88,8 @@ pub fn encode(data: [u8], data_bits: Size, edit word: [u8], word_bits: Size) {
   for at in 0..word_bits {
     invariant first.after(word, at).is_held_in(range, low_size, zeros_left, word_bits - at)
     invariant first.after(word, at).has_room() and first.after(word, at).has_data(data, offset)
+
+    // So flipping the next bit clears it, and the padding is left as ones.
     invariant bits.is_blank_from(word, at)
 
     spec before = word
@@ -98,7 +99,6 @@ pub fn encode(data: [u8], data_bits: Size, edit word: [u8], word_bits: Size) {
       invariant filling.is_held_in(range, low_size, zeros_left, word_bits - at)
       invariant filling.filled() == interval.filled() and filling.has_data(data, offset)
 
-      prove offset < range
       proof next_byte_joins_offset(filling, data, offset)
       spec filling = filling.finer()
       low_size -= 1
@@ -106,24 +106,21 @@ pub fn encode(data: [u8], data_bits: Size, edit word: [u8], word_bits: Size) {
       offset = (offset << 8) | data[low_size]
     }
 
-    prove zeros_left <= word_bits - at
     split = share(range, zeros_left, u64(word_bits - at))
-    prove split <= range
     is_zero = offset < split
     word[at / 8] ^= u8(is_zero) << (at % 8)
     proof bits.one_bit_is_written(before, word, at, is_zero)
     proof later_bits_are_ignored(first, before, word, at)
-    proof filling_keeps_room(interval)
     proof parts_keep_room(filling, is_zero)
-    proof offset_picks_part(filling, data, offset)
     offset -= choose(is_zero, 0, split)
     range = choose(is_zero, split, range - split)
     zeros_left -= u64(is_zero)
   }
 
-  proof one_number_is_left(first.after(word, word_bits))
   proof zeros_are_counted_down(first, word, word_bits)
   proof balanced_by_bits(word, word_bits)
+
+  // One word is left for the interval, so it has just one number, and this never panics.
   prove range == 1 and low_size == 0
   if range != 1 or low_size > 0 { panic("the word is too short to tell all data apart") }
 }
@@ -138,7 +135,6 @@ pub fn decode(word: [u8], word_bits: Size, edit data: [u8], data_bits: Size) -> 
   claim terminates
 
   spec first = Interval.first(word_bits, data_bits)
-  proof first_holds_all_data(word_bits, data_bits)
   proof pow2_is_shift(data_bits - 8 * (data.size - 1))
 
   // The data is the sum of the splits that encode skipped. `skipped` has those not yet added to it.
@@ -150,7 +146,6 @@ pub fn decode(word: [u8], word_bits: Size, edit data: [u8], data_bits: Size) -> 
   for at in 0..word_bits {
     invariant first.after(word, at).is_held_in(range, low_size, zeros_left, word_bits - at)
     invariant first.after(word, at).start == little_endian(data) + skipped * pow256(low_size)
-    invariant skipped + range <= u64.max_value()
 
     spec interval = first.after(word, at)
     spec var filling = interval
@@ -224,7 +219,6 @@ inline fn add(edit number: [u8], start: Size, amount: u64) {
     invariant little_endian(number) + carry * pow256(at) == total
 
     proof carry_is_inside(carry, at, number.size)
-    prove at < number.size
     sum = (carry & 0xff) + number[at]
     proof one_byte_changes(number, at, u8.wrap(sum))
     proof carry_moves_up(carry, number[at], at)

@@ -1,4 +1,4 @@
-// Lemmas that relate a word to the bytes that it was loaded from.
+// Lemmas that relate bytes to the word that was loaded from them, and to their single bits.
 
 part of bits
 
@@ -112,10 +112,6 @@ pub proof fn blank_end(bytes: [u8], used: Int) {
   spec last = bytes.size - 1
   claim is_blank_from(bytes, 8 * last + used) == (Int(~bytes[last]) < 1 << used)
 
-  prove every k in 0..8 {
-    is_zero_at(bytes, 8 * last + k) == ((bytes[last] >> k) & 1 == 0)
-  }
-
   prove (Int(~bytes[last]) < 1 << used)
     == every k in 0..8 { k < used or (bytes[last] >> k) & 1 == 1 }
 }
@@ -125,9 +121,4 @@ pub proof fn one_bit_is_written(before: [u8], after: [u8], at: Int, is_zero: Boo
   require after == before.with_item_at(at / 8, before[at / 8] ^ (u8(is_zero) << (at % 8)))
   claim every other in 0..at { is_zero_at(after, other) == is_zero_at(before, other) }
   claim is_zero_at(after, at) == is_zero and is_blank_from(after, at + 1)
-
-  prove not is_zero_at(before, at)
-  prove every other in 0..8 * before.size {
-    other == at or is_zero_at(after, other) == is_zero_at(before, other)
-  }
 }

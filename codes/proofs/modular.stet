@@ -48,10 +48,7 @@ pub proof fn smallest_hidden_tear(width: Int, data_bits: Size) {
 
   lap = tag_count * (1 << low_width)
   last = (1 << low_width) - 1
-  prove last < lap <= data_bits
-      and hidden_tear(lap, last, width) == missed_bits_caught(width) + 1 by {
-    cases width
-  }
+  prove last < lap <= data_bits and hidden_tear(lap, last, width) == missed_bits_caught(width) + 1
 }
 
 proof fn tags_are_unordered(a: Int, b: Int) {

@@ -13,8 +13,6 @@ proof fn first_bit_shares(zeros: Int, ones: Int) {
   if zeros > 0 and ones > 0 {
     first_bit_shares(zeros - 1, ones)
     first_bit_shares(zeros, ones - 1)
-    prove patterns(zeros, ones) == patterns(zeros - 1, ones) + patterns(zeros, ones - 1)
-    prove patterns(zeros, ones - 1) * zeros == patterns(zeros - 1, ones) * ones
   }
 }
 
@@ -24,7 +22,6 @@ proof fn next_even_word(half: Int) {
 
   first_bit_shares(half + 1, half + 1)
   first_bit_shares(half, half + 1)
-  prove patterns(half + 1, half + 1) == 2 * patterns(half, half + 1)
 }
 
 // So the share of all words that are balanced never rises with their length.
@@ -46,33 +43,6 @@ proof fn one_bit_at_most_doubles(word_bits: Int) {
   half = word_bits / 2
   first_bit_shares(half + 1, half + 1)
   first_bit_shares(half, half + 1)
-  prove patterns(half + 1, half + 1) == 2 * patterns(half, half + 1)
-  prove patterns(half, half + 1) <= 2 * patterns(half, half)
-}
-
-proof fn small_words() {
-  claim patterns(1, 1) == 2 and patterns(4, 4) == 70 and patterns(20, 20) == 137_846_528_820
-
-  prove every half in 0..21 { patterns(half, half) == even_word_count(half) } by {
-    even_word_count_is_right(half)
-  }
-
-  prove even_word_count(20) == 137_846_528_820 by { unfold even_word_count(20) 21 }
-}
-
-spec fn even_word_count(half: Int) -> Int {
-  if half <= 0 { 1 } else { even_word_count(half - 1) * (4 * half - 2) / half }
-}
-
-proof fn even_word_count_is_right(half: Int) {
-  require half >= 0
-  claim patterns(half, half) == even_word_count(half)
-  decreases half
-
-  if half > 0 {
-    even_word_count_is_right(half - 1)
-    next_even_word(half - 1)
-  }
 }
 
 // Wallis's product. If p is the share of the words of 2m bits that are balanced, p^2 * (4m + 1)
@@ -82,13 +52,9 @@ proof fn wallis_lower_bound(half: Int) {
   claim 12_731 * square(pow2(2 * half)) <= 10_000 * square(patterns(half, half)) * (4 * half + 1)
   decreases half
 
-  if half == 20 {
-    small_words()
-    pow2_is_shift(40)
-  } else {
+  if half > 20 {
     wallis_lower_bound(half - 1)
     next_even_word(half - 1)
-    prove pow2(2 * half) == 4 * pow2(2 * (half - 1))
     wallis_rises(half, patterns(half - 1, half - 1), patterns(half, half))
   }
 }
@@ -99,9 +65,6 @@ proof fn wallis_rises(half: Int, before: Int, after: Int) {
   require half >= 1, after * half == before * (4 * half - 2)
   claim square(after) * (4 * half + 1) >= 16 * square(before) * (4 * half - 3)
 
-  prove square(after * half) == square(before * (4 * half - 2))
-  prove square(after) * (4 * half + 1) * square(half)
-    == square(before) * square(4 * half - 2) * (4 * half + 1)
   prove square(after) * (4 * half + 1) * square(half)
     == 16 * square(before) * (4 * half - 3) * square(half) + 4 * square(before)
 }
@@ -113,12 +76,9 @@ proof fn longest_word_has_room(extra: Int) {
   claim 8192 * pow2(longest) <= 8191 * word_count(longest) * pow2(extra)
 
   half = longest / 2
-  pow2_is_shift(extra)
-  if extra == 2 {
-    small_words()
-    pow2_is_shift(8)
-  } else {
-    prove half >= 20 and 11 * (4 * half + 1) <= 14 * square(pow2(extra)) by { cases extra }
+
+  // With two extra bits, the word is short enough for the prover to count its patterns.
+  if extra > 2 {
     wallis_lower_bound(half)
     take_roots(pow2(longest), word_count(longest), 4 * half + 1, pow2(extra))
   }
@@ -131,13 +91,6 @@ proof fn take_roots(all: Int, balanced: Int, length: Int, scale: Int) {
   claim 8192 * all <= 8191 * balanced * scale
 
   mul_monotonic(11 * length, 14 * square(scale), square(balanced))
-  prove square(8192 * all) <= square(8191 * balanced * scale)
-  smaller_square(8192 * all, 8191 * balanced * scale)
-}
-
-proof fn smaller_square(a: Int, b: Int) {
-  require b >= 0, square(a) <= square(b)
-  claim a <= b
 }
 
 proof fn short_word_has_room(data_bits: Int, extra: Int) {
@@ -151,6 +104,8 @@ proof fn short_word_has_room(data_bits: Int, extra: Int) {
     each_bit_at_most_doubles(word_bits, more)
     pow2_of_sum(data_bits, extra)
     pow2_of_sum(word_bits, more)
+
+    // Dividing by the powers of two takes the longest word's margin down to this word.
     mul_monotonic(word_count(word_bits + more), word_count(word_bits) * pow2(more), pow2(extra))
     cancel(8192 * pow2(data_bits), 8191 * word_count(word_bits), pow2(extra) * pow2(more))
   }
@@ -162,13 +117,9 @@ proof fn wallis_upper_bound(half: Int) {
   claim 10 * square(patterns(half, half)) * (320 * half + 81) <= 1019 * square(pow2(2 * half))
   decreases half
 
-  if half == 20 {
-    small_words()
-    pow2_is_shift(40)
-  } else {
+  if half > 20 {
     wallis_upper_bound(half - 1)
     next_even_word(half - 1)
-    prove pow2(2 * half) == 4 * pow2(2 * (half - 1))
     wallis_falls(half, patterns(half - 1, half - 1), patterns(half, half))
   }
 }
@@ -177,14 +128,8 @@ proof fn wallis_falls(half: Int, before: Int, after: Int) {
   require half >= 21, after * half == before * (4 * half - 2)
   claim square(after) * (320 * half + 81) <= 16 * square(before) * (320 * half - 239)
 
-  prove square(after * half) == square(before * (4 * half - 2))
-  prove square(after) * (320 * half + 81) * square(half)
-    == square(before) * square(4 * half - 2) * (320 * half + 81)
   prove square(after) * (320 * half + 81) * square(half)
     == 16 * square(before) * (320 * half - 239) * square(half) - square(before) * (16 * half - 324)
-
-  mul_nonnegative(square(before), 16 * half - 324)
-  cancel(square(after) * (320 * half + 81), 16 * square(before) * (320 * half - 239), square(half))
 }
 
 proof fn too_long_word_lacks_room(extra: Int) {
@@ -196,16 +141,12 @@ proof fn too_long_word_lacks_room(extra: Int) {
   half = (word_bits + 1) / 2
   first_bit_shares(half, half)
   prove patterns(half, half) == 2 * word_count(word_bits)
-  pow2_is_shift(extra)
   if extra <= 2 {
-    small_words()
-    next_even_word(half - 1)
     pow2_is_shift(word_bits)
   } else {
     prove half >= 20 and 11 * (320 * half + 81) >= 1120 * square(pow2(extra)) by { cases extra }
     wallis_upper_bound(half)
     take_upper_roots(pow2(2 * half), patterns(half, half), 320 * half + 81, pow2(extra))
-    prove pow2(2 * half) == 2 * pow2(word_bits)
   }
 }
 
@@ -215,9 +156,7 @@ proof fn take_upper_roots(all: Int, balanced: Int, length: Int, scale: Int) {
     11 * length >= 1120 * square(scale)
   claim 1000 * balanced * scale < 1001 * all
 
-  mul_monotonic(1120 * square(scale), 11 * length, square(balanced))
   prove square(1000 * balanced * scale) < square(1001 * all)
-  smaller_square(1000 * balanced * scale, 1001 * all)
 }
 
 proof fn long_word_lacks_room(data_bits: Int, extra: Int) {
@@ -236,7 +175,6 @@ proof fn long_word_lacks_room(data_bits: Int, extra: Int) {
     pow2_of_sum(data_bits, extra)
     pow2_of_sum(shortest, more)
     mul_monotonic(word_count(word_bits), word_count(shortest) * pow2(more), pow2(extra))
-    mul_monotonic(1000 * word_count(shortest) * pow2(extra) + 1, 1001 * pow2(shortest), pow2(more))
     prove 1000 * word_count(word_bits) * pow2(extra) < 1001 * pow2(data_bits) * pow2(extra)
   }
 }

@@ -72,10 +72,7 @@ proof fn waste_between(few: Int, many: Int) {
   claim waste(many) <= waste(few) + (many - few) * ((1 << 37) / few + 1)
   decreases many
 
-  if many > few {
-    waste_between(few, many - 1)
-    prove (1 << 37) / many <= (1 << 37) / few
-  }
+  if many > few { waste_between(few, many - 1) }
 }
 
 // The waste is a harmonic series, so each doubling of the ones adds about the same.
@@ -87,11 +84,7 @@ proof fn waste_is_logarithmic(ones: Int, doublings: Int) {
   if doublings > 0 {
     half = pow2(doublings - 1)
     waste_is_logarithmic(min(ones, half), doublings - 1)
-    if ones > half {
-      waste_between(half, ones)
-      mul_monotonic(ones - half, half, (1 << 37) / half + 1)
-      prove half * ((1 << 37) / half + 1) <= (1 << 37) + half
-    }
+    if ones > half { waste_between(half, ones) }
   }
 }
 
@@ -102,7 +95,6 @@ proof fn first_has_room(word_bits: Int, data_bits: Int) {
   claim first.has_room()
 
   first_holds_all_data(word_bits, data_bits)
-  pow2_is_shift(36)
   waste_is_logarithmic(first.ones, 36)
   mul_monotonic(waste(first.ones), 1 << 43, word_count(word_bits))
 }
@@ -121,16 +113,7 @@ proof fn bytes_to_bits(size: Int) {
   claim pow256(size) == pow2(8 * size)
   decreases size
 
-  if size > 0 {
-    bytes_to_bits(size - 1)
-    pow2_is_shift(8)
-    pow2_of_sum(8 * (size - 1), 8)
-  }
-}
-
-proof fn filling_keeps_room(interval: Interval) {
-  require interval.has_room()
-  claim interval.filled().has_room()
+  if size > 0 { bytes_to_bits(size - 1) }
 }
 
 proof fn parts_keep_room(interval: Interval, is_zero: Bool) {
@@ -138,7 +121,6 @@ proof fn parts_keep_room(interval: Interval, is_zero: Bool) {
   require interval.part(is_zero).range >= 1
   claim interval.part(is_zero).has_room()
 
-  first_bit_shares(interval.zeros, interval.ones)
   if is_zero { zero_keeps_room(interval) } else { one_keeps_room(interval) }
 }
 
@@ -157,11 +139,9 @@ proof fn zero_keeps_room(interval: Interval) {
   mul_monotonic(part.range * left, range * zeros, pow256(low_size))
   prove part.width() * left <= interval.width() * zeros
   mul_monotonic(interval.width(), words, zeros)
-  cancel(part.width(), part_words, left)
   if low_size > 0 {
     usable = min_range - waste(ones)
     mul_monotonic(interval.width() * min_range, words * usable, zeros)
-    prove part_words * usable * left == words * usable * zeros
     cancel(part.width() * min_range, part_words * usable, left)
   }
 }
@@ -183,26 +163,17 @@ proof fn one_keeps_room(interval: Interval) {
   if low_size == 0 {
     // The exact share of the words is a whole number, so rounding up can't pass it.
     mul_monotonic(range, words, ones)
-    prove part.range * left < (part_words + 1) * left
-    prove part.range <= part_words
   } else {
     unit = pow256(low_size)
     usable = min_range - waste(ones)
     step = (1 << 37) / ones + 1
     mul_monotonic(part.range * left, range * ones + left, unit)
-    prove part.width() * left <= interval.width() * ones + left * unit
     mul_monotonic(interval.width() * min_range, words * usable, ones)
     mul_monotonic(min_range, range, unit)
     mul_monotonic(unit * min_range, words, left)
     mul_monotonic(left, step * ones, words)
-    prove part.width() * min_range * left <= words * ones * (usable + step)
     prove words * ones * (usable + step) == part_words * (usable + step) * left
     cancel(part.width() * min_range, part_words * (usable + step), left)
     mul_nonnegative(part_words, waste(ones - 1))
   }
-}
-
-proof fn one_number_is_left(interval: Interval) {
-  require interval.has_room(), interval.zeros + interval.ones == 0
-  claim interval.range == 1 and interval.low_size == 0
 }

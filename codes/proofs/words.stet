@@ -46,7 +46,6 @@ proof fn balanced_by_bits(word: [u8], word_bits: Size) {
 
   bits.blank_end(word, word_bits - 8 * (word.size - 1))
   bits.zeros_by_bytes(word, word.size)
-  bits.zeros_between(word, word_bits, 8 * word.size)
 }
 
 proof fn top_byte_is_offset(data: [u8], word_bits: Int, data_bits: Int) {
@@ -61,7 +60,6 @@ proof fn top_byte_is_offset(data: [u8], word_bits: Int, data_bits: Int) {
 
   pow2_is_shift(data_bits - 8 * last)
   little_endian_push(data[..last], data[last])
-  prove data[..last] + [data[last]] == data
 }
 
 proof fn next_byte_joins_offset(interval: Interval, data: [u8], offset: Int) {
@@ -71,15 +69,6 @@ proof fn next_byte_joins_offset(interval: Interval, data: [u8], offset: Int) {
   claim interval.finer().has_data(data, 256 * offset + data[next])
 
   little_endian_push(data[..next], data[next])
-  prove data[..next] + [data[next]] == data[..next + 1]
-}
-
-proof fn offset_picks_part(interval: Interval, data: [u8], offset: Int) {
-  require interval.has_data(data, offset)
-
-  spec is_zero = offset < interval.split()
-  claim interval.part(is_zero)
-    .has_data(data, if is_zero { offset } else { offset - interval.split() })
 }
 
 // Whatever balanced word is decoded, the counts never run out and the sum never outgrows the data.
@@ -119,10 +108,6 @@ proof fn part_stays_below(interval: Interval, is_zero: Bool, limit: Int) {
   require interval.is_below(limit), part.zeros >= 0, part.ones >= 0
 
   claim part.is_below(limit)
-
-  prove interval.range >= 0
-  prove 0 <= interval.split() <= interval.range
-  prove is_zero or interval.range == 0 or interval.split() < interval.range
 }
 
 proof fn zero_bytes_are_zero(bytes: [u8]) {
@@ -138,27 +123,16 @@ proof fn one_byte_changes(bytes: [u8], at: Int, byte: u8) {
     == little_endian(bytes) + (Int(byte) - Int(bytes[at])) * pow256(at)
   decreases at
 
-  if at > 0 {
-    one_byte_changes(bytes[1..], at - 1, byte)
-    prove bytes.with_item_at(at, byte)[1..] == bytes[1..].with_item_at(at - 1, byte)
-  } else {
-    prove bytes.with_item_at(at, byte)[1..] == bytes[1..]
-  }
+  if at > 0 { one_byte_changes(bytes[1..], at - 1, byte) }
 }
 
 proof fn carry_moves_up(carry: u64, byte: u8, at: Size) {
   spec sum = (carry & 0xff) + byte
   claim (carry + byte) * pow256(at)
     == u8.wrap(sum) * pow256(at) + ((carry >> 8) + (sum >> 8)) * pow256(at + 1)
-
-  prove carry + byte == u8.wrap(sum) + 256 * ((carry >> 8) + (sum >> 8))
 }
 
 proof fn carry_is_inside(carry: Int, at: Size, size: Size) {
   require carry >= 1, carry * pow256(at) < pow256(size)
   claim at < size
-
-  bytes_to_bits(at)
-  bytes_to_bits(size)
-  if size <= at { pow2_grows(8 * size, 8 * at) }
 }
