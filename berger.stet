@@ -164,6 +164,7 @@ pub fn Layout.encode_into(self, data: [u8], edit record: [u8]) fails WrongSize |
 pub fn Layout.check(self, record: [u8]) -> Label fails WrongSize {
   claim fails == (record.size != @record_size())
   claim never panics
+  claim terminates
   claim never allocates
 
   check_size(record, @record_size())
@@ -182,6 +183,7 @@ pub fn Layout.check_all(self, memory: [u8]) -> List<Label> fails WrongSize {
   }
 
   claim never panics
+  claim terminates
 
   size = @record_size()
   check_size(memory, memory.size.round_up(size))
