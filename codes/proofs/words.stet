@@ -40,7 +40,7 @@ proof fn zeros_are_counted_down(first: Interval, word: [u8], count: Int) {
 }
 
 proof fn balanced_by_bits(word: [u8], word_bits: Size) {
-  require word_bits >= 1, word.size == (word_bits + 7) / 8
+  require word_bits >= 1, word.size == (word_bits + 7) / 8, word.size <= Size.max_items()
   claim is_balanced(word, word_bits)
     == (bits.zeros_before(word, word_bits) == word_bits / 2 and bits.is_blank_from(word, word_bits))
 
@@ -73,7 +73,7 @@ proof fn next_byte_joins_offset(interval: Interval, data: [u8], offset: Int) {
 
 // Whatever balanced word is decoded, the counts never run out and the sum never outgrows the data.
 proof fn interval_stays_in_data(word: [u8], word_bits: Size, data_bits: Size, count: Int) {
-  require data_bits >= 1, word.size == (word_bits + 7) / 8, word.size <= 1 << 48
+  require data_bits >= 1, word.size == (word_bits + 7) / 8, word.size <= Size.max_items()
   require is_balanced(word, word_bits), 0 <= count <= word_bits
 
   spec first = Interval.first(word_bits, data_bits)
