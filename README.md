@@ -48,20 +48,26 @@ Data is little-endian, and any unused high bits of its last byte must be zeros. 
 - Wrong bits all lean one way. These codes aren't a checksum against noise, or a defense against tampering.
 
 ## What's proved
-For records of every size:
-- With a full count or a balanced word, a write that missed any bits never passes as whole. With a modular count, that holds up to the layout's guarantee.
+For every code, and records of every size up to the limit of 2^36 data bits:
+- All data that fits is accepted, and its record is labeled whole and reads back the same. So a balanced word always has room for its data, in spite of the coder's rounding.
+- With a full count or a balanced word, a write that missed any bits is labeled torn, or blank if it cleared none. With a modular count, that holds up to the layout's guarantee.
 - Memory is labeled blank exactly when it's all ones, and only what's labeled whole is decoded.
-- A plan fits in the spare bits, and catches every tear that was asked for. It's a full count whenever one fits, and is refused only with fewer bits than `spare_bits_needed` gives.
-- With a full or a modular count, all data that fits is accepted, and its record is labeled whole and reads back the same, provided that the calls return.
-- `check` and `check_all` agree, and never panic. `check`, `encode_into` and `decode_into` never allocate.
+- A plan fits in the spare bits, and catches every tear that was asked for. It's a full count whenever the spare bits can hold the number of data bits.
+- A plan is refused only if no layout that fits promises what was asked for, and `spare_bits_needed` is the fewest bits that aren't refused.
+- A balanced word is as short as one can be, unless a shorter one would have less than 0.1% of its patterns to spare. A plan is never refused if the spare bits allow a word with that margin.
+- At each of the 37 widths, a modular count's promise is as large as it could be, if the data is too long for a full count of that width. The proof finds two counts whose checks would hide a tear of one more bit. Making records with those counts is only tested, up to 18 check bits.
+- Planning, encoding, checking and decoding always end, and never panic, whatever bytes they're given. That assumes that memory doesn't run out.
+- `check` and `check_all` agree. `check`, `encode_into` and `decode_into` never allocate.
 
-The main claims are in rules.stet.
+The main claims are in rules.stet. The rest are on the functions in berger.stet and planner.stet.
 
 ## What's only tested
-- Encoding a balanced word gives a whole record that reads back. That the word had room for the data is also checked on every call.
-- A balanced word is as short as one can be, up to 10,000 bits. A longer one may have one check bit more.
-- Encoding and decoding don't panic.
-- The check bits are just those that the format calls for, and a modular count's promise is as large as it could be.
+- The format: a record's size in bytes, just which bits it stores, and the sizes at which a balanced word takes another check bit. The proofs would allow another format that kept the same promises.
+- A modular count's promise is the figure that Bose and Lin give.
+- A balanced word is as short as one can be, with no exception, up to 10,000 bits.
+- A balanced word decodes only if it's the one that `encode` makes from that data.
+
+The scripts in test/ try records of up to 43 million bits, and the example above. slow/largest.sh tries records at the limit.
 
 ## Speed
 These are typical times on a recent Xeon, from bench/main.stet, which `stet build bench/main.stet` builds.
