@@ -1,4 +1,5 @@
 import berger { Code, Layout, WrongSize }
+import tasks
 import ./helpers { blank, random_data, with_missed, zero_positions }
 
 fn layout_of(code: Code, data_bits: Int) -> Layout {
@@ -30,4 +31,19 @@ test "what a buffer held before doesn't matter" {
   layout.encode_into(data, edit record)
   layout.decode_into(record, edit decoded)
   expect record == layout.encode(data) and decoded == data
+}
+
+// A length that's read from blank memory is all ones, so a layout can be far larger than its input.
+test "a few bytes are refused without making room for a huge record" {
+  layout = layout_of(each(Code.all), 0xffff_ffff)
+  limits = tasks.Limits { memory: 1 << 20 }
+  expect tasks.isolated(limits: limits, () => layout.encode([1, 2, 3])) fails WrongSize {
+    expected: layout.data_size(),
+    actual: 3,
+  }
+
+  expect tasks.isolated(limits: limits, () => layout.decode([1, 2, 3])) fails WrongSize {
+    expected: layout.record_size(),
+    actual: 3,
+  }
 }
