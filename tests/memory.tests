@@ -1,4 +1,4 @@
-import berger { Code, Layout, WrongSize }
+import berger { Code, DataBits, Layout, WrongSize }
 import tasks
 import ./helpers { blank, random_data, with_missed, zero_positions }
 
@@ -46,4 +46,28 @@ test "a few bytes are refused without making room for a huge record" {
     expected: layout.record_size(),
     actual: 3,
   }
+}
+
+test "the memory that a call takes is limited by its input, however large the layout is" (
+  code: Code,
+  data_bits: DataBits,
+  bytes: List<u8>,
+) {
+  layout = layout_of(code, data_bits)
+  call = each("encode", "decode", "check_all")
+
+  // The test fails if the call is stopped. Other tests say which bytes should be refused.
+  tasks.isolated(limits: tasks.Limits { memory: (1 << 20) + 4 * bytes.size }, () => {
+    match call {
+      "encode" => {
+        _ = layout.encode(bytes) catch _ { return }
+      }
+      "decode" => {
+        _ = layout.decode(bytes) catch _ { return }
+      }
+      else => {
+        _ = layout.check_all(bytes) catch _ { return }
+      }
+    }
+  })
 }
