@@ -66,6 +66,7 @@ The main claims are in rules.stet. The rest are on the functions in berger.stet 
 - A modular count's promise is the figure that Bose and Lin give.
 - A balanced word is as short as one can be, with no exception, up to 10,000 bits.
 - A balanced word decodes only if it's the one that `encode` makes from that data.
+- `encode`, `decode` and `check_all` use memory in proportion to the bytes that they're given, however large the layout is.
 
 The scripts in test/ try records of up to 43 million bits, and the example above. slow/largest.sh tries records at the limit.
 

@@ -127,6 +127,7 @@ pub fn Layout.encode(self, data: [u8]) -> List<u8> fails WrongSize | DataTooWide
   claim never panics
   claim terminates
 
+  check_size(data, @data_size())
   var record = List.filled(@record_size(), u8(0))
   @encode_into(data, edit record)
   record
@@ -197,6 +198,7 @@ pub fn Layout.decode(self, record: [u8]) -> List<u8> fails WrongSize | Unreadabl
   claim never panics
   claim terminates
 
+  check_size(record, @record_size())
   var data = List.filled(@data_size(), u8(0))
   @decode_into(record, edit data)
   data
