@@ -179,7 +179,7 @@ pub fn Layout.check_all(self, memory: [u8]) -> List<Label> fails WrongSize {
   claim if succeeds { result.size * @record_size() == memory.size }
   claim if succeeds {
     every slot, label in result {
-      label == @label(memory[slot * @record_size()..slot * @record_size() + @record_size()])
+      @check(memory[slot * @record_size()..slot * @record_size() + @record_size()]) returns label
     }
   }
 
@@ -194,7 +194,9 @@ pub fn Layout.check_all(self, memory: [u8]) -> List<Label> fails WrongSize {
 // Returns the data of a whole record.
 pub fn Layout.decode(self, record: [u8]) -> List<u8> fails WrongSize | Unreadable {
   claim succeeds == (@is_whole(record) and @is_used(record))
+  claim (fails WrongSize(_)) == (record.size != @record_size())
   claim if succeeds { result.size == @data_size() and @holds(record, result) }
+  claim if fails Unreadable(reason) { @is_refused_as(record, reason) }
   claim never panics
   claim terminates
 
@@ -207,7 +209,9 @@ pub fn Layout.decode(self, record: [u8]) -> List<u8> fails WrongSize | Unreadabl
 // Like decode, but fills a buffer of the caller's. After a failure, the buffer may hold anything.
 pub fn Layout.decode_into(self, record: [u8], edit data: [u8]) fails WrongSize | Unreadable {
   claim succeeds == (@is_whole(record) and @is_used(record) and data.size == @data_size())
+  claim (fails WrongSize(_)) == (record.size != @record_size() or data.size != @data_size())
   claim if succeeds { @holds(record, data) }
+  claim if fails Unreadable(reason) { @is_refused_as(record, reason) }
   claim never panics
   claim terminates
   claim never allocates
@@ -293,6 +297,15 @@ pub spec fn Layout.fits(self, data: [u8]) -> Bool {
 }
 
 spec fn Layout.is_whole(self, record: [u8]) -> Bool { @check(record) returns :whole }
+
+// Whether the reason agrees with the record's label. A caller writes over what it's told is blank.
+spec fn Layout.is_refused_as(self, record: [u8], reason: Unreadable) -> Bool {
+  match reason {
+    :blank => @check(record) returns :blank
+    :torn => @check(record) returns :torn
+    :unused_word => @is_whole(record)
+  }
+}
 
 // Whether a whole record stands for any data.
 spec fn Layout.is_used(self, record: [u8]) -> Bool {

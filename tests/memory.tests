@@ -1,4 +1,4 @@
-import berger { Code, DataBits, Layout, WrongSize }
+import berger { Code, DataBits, Layout, Unreadable, WrongSize }
 import tasks
 import ./helpers { blank, random_data, with_missed, zero_positions }
 
@@ -16,6 +16,13 @@ test "each record in a memory gets its own label" {
   torn = with_missed(whole, zero_positions(whole)[..1])
   memory = concat([whole, torn, blank(whole.size), whole])
   expect layout.check_all(memory) == [:whole, :torn, :blank, :whole]
+}
+
+test "decode tells a torn record from a blank one" {
+  layout = layout_of(each(Code.all), each(2..=70))
+  whole = layout.encode(List.filled(layout.data_size(), u8(0)))
+  expect layout.decode(with_missed(whole, zero_positions(whole)[..1])) fails Unreadable.torn
+  expect layout.decode(blank(whole.size)) fails Unreadable.blank
 }
 
 test "a memory has to hold a whole number of records" {
