@@ -98,6 +98,19 @@ pub proof fn plans_catch_what_was_asked(
   }
 }
 
+// The planner's own claim is about its check bits. This one is about the bytes that are written.
+pub proof fn planned_records_fit(
+  data_bits: DataBits,
+  spare_bits: Size,
+  required: Guarantee,
+  data: [u8],
+) {
+  claim if plan(data_bits, spare_bits, required) returns layout
+      and layout.encode(data) returns record {
+    record.size <= (data_bits + spare_bits).ceil_div(8)
+  }
+}
+
 // This doesn't rely on `spare_bits_needed`, or on how the planner compares guarantees.
 pub proof fn plans_are_found_if_any_layout_will_do(
   layout: Layout,
