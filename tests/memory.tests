@@ -1,6 +1,6 @@
 import berger { Code, DataBits, Layout, Unreadable, WrongSize }
 import tasks
-import ./helpers { blank, random_data, with_missed, zero_positions }
+import ./helpers { blank, number_data, random_data, with_missed, zero_positions }
 
 fn layout_of(code: Code, data_bits: Int) -> Layout {
   match code {
@@ -77,4 +77,17 @@ test "the memory that a call takes is limited by its input, however large the la
       }
     }
   })
+}
+
+test "of all that a short memory can hold, only what encode makes is decoded" {
+  layout = layout_of(each(Code.all), each(1, 4, 9))
+  var decoded = 0
+  for number in 0..1 << (8 * layout.record_size()) {
+    memory = number_data(number, 8 * layout.record_size())
+    data = layout.decode(memory) catch Unreadable(_) { continue }
+    expect layout.encode(data) == memory
+    decoded += 1
+  }
+
+  expect decoded == 1 << layout.data_bits
 }
