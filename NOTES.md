@@ -2,7 +2,10 @@
 
 ## Open questions
 - **Should the planner save spare bits, or spend them?** SPEC.md doesn't say. It spends them: a full count is chosen whenever one fits, even if less was asked for, since a fob that's pulled away can miss any number of bits.
-- **Should a check know which balanced words are in use?** SPEC.md says that records are checked by counting, so every word with the right count is labeled whole. Some stand for no data, and `decode` refuses those as `unused_word`. No write of a record to blank memory leaves one, finished or not.
+- **Should the planner prefer a balanced word to a modular count, if both fit?** It prefers the modular count, which is faster, can be read in place and meets the request. But the balanced word would catch every tear. `plan(29, 3, :up_to(3))` is modular, and about one in ten of its writes that stop between two bytes passes as whole. A change would give some callers another layout than their stored records have.
+- **Should a check know which balanced words are in use?** SPEC.md says that records are checked by counting, so every word with the right count is labeled whole. Some stand for no data, and `decode` refuses those as `unused_word`. No write of a record to blank memory leaves one, finished or not, but other damage can. They're 11% of the balanced words for 28 bits of data, and up to about half at other sizes.
+- **May a record share its last byte with other data?** It may not, even if that byte has bits that the planner wasn't given. `plan(24, 3)` uses 27 bits, and is labeled torn if any of the other five in its four bytes is cleared.
+- **Is a plan allowed to ask for one more bit than a perfect balanced code would?** It does at a few sizes, to leave room for the coder's rounding. The first are 10,418 to 10,421 bits of data, where it needs 8 and 7 would do. A change would alter the stored format at those sizes.
 
 ## Rules that must always hold
 1. With a full count or a balanced word, a partly completed write to a blank record is labeled torn, however many bits it missed.
