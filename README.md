@@ -25,10 +25,15 @@ demo/main.stet logs rides on a simulated fob. Build it with `stet build demo/mai
 | Layout | Catches | Check bits for 120 bits of data | Data is readable in place |
 |-|-|-|-|
 | `Layout.full(data_bits)`, a Berger code | Every tear | 7 | Yes |
-| `Layout.modular(data_bits, check_bits)`, a Bose-Lin code | Up to 1, 2, 3, 6, 11 or 22 missed bits, and so on | 1, 2, 3, 4, 5 or 6 | Yes |
 | `Layout.balanced(data_bits)`, a word that's half zeros | Every tear | 4 | No |
+| `Layout.modular(data_bits, check_bits)`, a Bose-Lin code | Up to 1, 2, 3, 6, 11 or 22 missed bits, and so on | 1, 2, 3, 4, 5 or 6 | Yes |
 
-`plan(data_bits, spare_bits, required)` returns the first of these that fits and gives the guarantee, which is `:every_tear` (the default) or `:up_to(missed_bits)`. If none does, it fails and says how many spare bits are needed. `spare_bits_needed(data_bits, required)` tells you that beforehand. A write that's cut off can miss most of its bits, so keep the default unless your hardware limits how many are missed.
+`plan(data_bits, spare_bits, required)` returns the first of these that fits in the spare bits:
+1. A full count.
+2. A balanced word.
+3. A modular count in all of the spare bits, if it gives the required guarantee.
+
+The required guarantee is the least that you'll accept, and is `:every_tear` (the default) or `:up_to(missed_bits)`. If no code gives it, `plan` fails and says how many spare bits are needed. `spare_bits_needed(data_bits, required)` tells you that beforehand. A write that's cut off can miss most of its bits, so keep the default unless your hardware limits how many are missed.
 
 | A layout's call | What it does |
 |-|-|

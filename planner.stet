@@ -19,8 +19,9 @@ pub fn Guarantee.covers(self, other: Guarantee) -> Bool {
   }
 }
 
-// Returns the first of these that fits in the spare bits and gives the required guarantee: a full
-// count, a modular count in all of the spare bits, or a balanced word.
+// Returns the first of these that fits in the spare bits: a full count, a balanced word, or a
+// modular count in all of the spare bits. The required guarantee is the least that the caller will
+// accept, and only a modular count can fall short of it.
 pub fn plan(data_bits: DataBits, spare_bits: Size, required: Guarantee = :every_tear) -> Layout
     fails TooFewSpareBits {
   claim if succeeds {
@@ -40,13 +41,13 @@ pub fn plan(data_bits: DataBits, spare_bits: Size, required: Guarantee = :every_
   full_count = Layout.full(data_bits)
   if full_count.check_bits <= spare_bits { return full_count }
 
+  balanced_word = Layout.balanced(data_bits)
+  if balanced_word.check_bits <= spare_bits { return balanced_word }
+
   if spare_bits > 0 {
     modular_count = Layout.modular(data_bits, spare_bits)
     if modular_count.guarantee().covers(required) { return modular_count }
   }
-
-  balanced_word = Layout.balanced(data_bits)
-  if balanced_word.check_bits <= spare_bits { return balanced_word }
 
   fail TooFewSpareBits { needed: spare_bits_needed(data_bits, required), available: spare_bits }
 }

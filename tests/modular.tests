@@ -42,6 +42,12 @@ test "a modular count, worked by hand" {
   expect Layout.modular(16, 6).encode(data) == [7, 0, 0b11_1001_01]
 }
 
+test "a record that was stored under a modular plan still reads back" {
+  layout = Layout.modular(29, 3)
+  expect layout.encode([0x5b, 0x2d, 0x1e, 0x1b]) == [0x5b, 0x2d, 0x1e, 0x9b]
+  expect layout.decode([0x5b, 0x2d, 0x1e, 0x9b]) == [0x5b, 0x2d, 0x1e, 0x1b]
+}
+
 test "a modular count matches a plain version, and reads back" (
   data_bits: SomeBits,
   check_bits: CheckBits,
