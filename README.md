@@ -59,7 +59,8 @@ For every code, and records of every size up to the limit of 2^36 data bits:
 - With a full count or a balanced word, a write that missed any bits is labeled torn, or blank if it cleared none. With a modular count, that holds up to the layout's guarantee.
 - Memory is labeled blank exactly when it's all ones, and only what's labeled whole is decoded.
 - `check` and `check_all` give the same labels, and `decode` calls a record blank or torn just when they do.
-- A plan's check bits fit in the spare bits, and its record takes no more bytes than the data and the spare bits do. It catches every tear that was asked for. It's a full count whenever the spare bits can hold the number of data bits.
+- A plan's check bits fit in the spare bits, and its record takes no more bytes than the data and the spare bits do. It catches every tear that was asked for. It's a full count whenever the spare bits can hold the number of data bits. Otherwise it's a balanced word if that fits, and a modular count takes all of the spare bits.
+- If the spare bits are enough to ask for every tear to be caught, asking for less gets that same layout, and no tear passes as whole.
 - A plan is refused only if no layout that fits promises what was asked for, and `spare_bits_needed` is the fewest bits that aren't refused.
 - A balanced word is as short as one can be, unless a shorter one would have less than 0.1% of its patterns to spare. A plan is never refused if the spare bits allow a word with that margin.
 - A modular count's promise is as large as its check allows, if the data is too long for a full count of that width. The proof finds two counts whose checks would hide a tear of one more bit. Making records with those counts is only tested, up to 18 check bits.

@@ -31,6 +31,11 @@ pub fn plan(data_bits: DataBits, spare_bits: Size, required: Guarantee = :every_
   claim if succeeds { result.guarantee().covers(required) }
   claim fails == (spare_bits < spare_bits_needed(data_bits, required))
   claim if spare_bits >= Layout.full(data_bits).check_bits { succeeds and result.code == :full }
+  claim if Layout.balanced(data_bits).check_bits <= spare_bits < Layout.full(data_bits).check_bits {
+    succeeds and result == Layout.balanced(data_bits)
+  }
+
+  claim if succeeds and result.code == :modular { result.check_bits == spare_bits }
   claim if fails TooFewSpareBits { needed, available } {
     needed == spare_bits_needed(data_bits, required) and available == spare_bits
   }

@@ -98,6 +98,40 @@ pub proof fn plans_catch_what_was_asked(
   }
 }
 
+pub proof fn asking_for_less_gets_the_same_layout(
+  data_bits: DataBits,
+  spare_bits: Size,
+  required: Guarantee,
+) {
+  claim if plan(data_bits, spare_bits, :every_tear) returns strongest {
+    plan(data_bits, spare_bits, required) returns strongest
+  }
+}
+
+// If some layout that catches every tear would have fitted, no tear passes under the plan, however
+// little was asked for. This doesn't rely on the planner's order, or on what it says is needed.
+pub proof fn plans_catch_every_tear_if_any_layout_would(
+  rival: Layout,
+  spare_bits: Size,
+  required: Guarantee,
+  data: [u8],
+  memory: [u8],
+) {
+  require rival.code is :full | :balanced, rival.check_bits <= spare_bits
+  claim plan(rival.data_bits, spare_bits, required) succeeds
+  claim if plan(rival.data_bits, spare_bits, required) returns layout
+      and layout.encode(data) returns record
+      and is_unfinished_write(memory, record) {
+    layout.check(memory) != :whole
+  }
+
+  if plan(rival.data_bits, spare_bits, required) returns layout
+      and layout.encode(data) returns record
+      and is_unfinished_write(memory, record) {
+    every_tear_is_caught(layout, record, memory)
+  }
+}
+
 // The planner's own claim is about its check bits. This one is about the bytes that are written.
 pub proof fn planned_records_fit(
   data_bits: DataBits,
