@@ -35,6 +35,10 @@ demo/main.stet logs rides on a simulated fob. Build it with `stet build demo/mai
 
 The required guarantee is the least that you'll accept, and is `:every_tear` (the default) or `:up_to(missed_bits)`. If no code gives it, `plan` fails and says how many spare bits are needed. `spare_bits_needed(data_bits, required)` tells you that beforehand. A write that's cut off can miss most of its bits, so keep the default unless your hardware limits how many are missed.
 
+Asking for less doesn't get you a faster code. If you need speed, or data that's readable in place, use `Layout.modular(data_bits, spare_bits)`, and see that its `guarantee()` is enough.
+
+**Records that are read with the wrong layout can decode as wrong data.** `plan` used to prefer a modular count to a balanced word, so some `:up_to` requests now get another layout than they did. If you have records stored under a modular plan, replace that call with `Layout.modular(data_bits, spare_bits)`, with the same numbers. For example, `plan(28, 3, :up_to(3))` used to store `12 34 7f 03` as `12 34 7f e3`. Today's plan labels that record whole, and decodes it as `e0 f2 06 04`.
+
 | A layout's call | What it does |
 |-|-|
 | `encode(data)` | Returns the record to write. |

@@ -49,6 +49,13 @@ test "a write that's cut between bytes is torn, though only three missed bits we
   expect layout.check(record[..written] + blank(record.size - written)) == :torn
 }
 
+// The README warns of this.
+test "a modular record can decode as wrong data under a plan that's now balanced" {
+  record = Layout.modular(28, 3).encode([0x12, 0x34, 0x7f, 0x03])
+  expect record == [0x12, 0x34, 0x7f, 0xe3]
+  expect plan(28, 3, :up_to(3)).decode(record) == [0xe0, 0xf2, 0x06, 0x04]
+}
+
 test "a request that no code meets is refused, with the bits that it needs" {
   expect plan(120, 3) fails TooFewSpareBits { needed: 4, available: 3 }
   expect plan(4096, 4, :up_to(7)) fails TooFewSpareBits { needed: 5, available: 4 }
