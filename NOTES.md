@@ -11,6 +11,12 @@ None.
 5. A finished write is labeled whole, and reads back as the data that I wrote.
 6. If my spare bits would be enough to ask for every tear to be caught, I get that same layout, whatever smaller guarantee I asked for.
 
+For a circular log whose memory began all blank, and that only the log has changed:
+
+7. However often the fob is pulled away, during an erase or a write, the latest entry is the one from before or the new one. After a finished append, it's the new one.
+8. The entries are always an unbroken run of the most recent ones that were completely written, in order, and never one that nobody wrote.
+9. The log never has me write over a slot that isn't blank.
+
 ## Other rules
 - The required guarantee is the least that the caller will accept. A plan is a full count whenever one fits, even if less was asked for, and otherwise a balanced word if that fits. Only then is it a modular count, in all of the spare bits.
 - Records are checked by counting. A balanced word that stands for no data is labeled whole, and `decode` refuses it.
@@ -21,3 +27,9 @@ None.
 - Missed check bits count toward a guarantee's limit, as missed data bits do.
 - Every record needs a spare bit, even for `:up_to(0)`, or data that's all ones would look blank.
 - A record has from 1 to 2^36 bits of data (8 GiB), which is as far as the balanced coder's rounding is known to be safe. Any other number is the caller's mistake, and `DataBits.of` tests one from outside.
+- A log's slot holds one record, which is planned to catch every tear, and whose data is the entry and then one bit of the log's own. So an entry has from 0 to 2^36 - 1 bits. Any other number is the caller's mistake, and `EntryBits.of` tests one from outside.
+- A log needs two sectors, a slot in each, and slots with room for that record. If more than one of those is wrong, the first is reported. A log of more than 2^56 bytes is refused too, since no memory that's passed to it could be that long.
+- A slot is blank only if all of its bytes are ones. One that's neither blank nor a readable entry is skipped, and counts as used.
+- An append goes after the last used slot in the latest entry's sector. If there's no slot left there it starts the next sector, or the first if the log has no entries, and erases it unless it's all blank.
+- As soon as the latest entry's sector has no slot left, the next sector's entries leave the log. No entry is dropped sooner.
+- A write counts as finished if it cleared all of its bits, even if the dock never heard so.
