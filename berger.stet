@@ -10,6 +10,7 @@
 pub module
 
 part planner, rules, proofs/tears, proofs/writes
+part log/log, log/slots
 
 import ./codes/balanced
 import ./codes/bits
