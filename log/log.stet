@@ -1,4 +1,9 @@
 // A circular log that survives a cut-off write or erase.
+//
+// Slots are written in order, and each entry says whether it's from an even or an odd lap of the
+// memory. So the memory has this lap's entries and then the last lap's, and the latest entry is the
+// one before the lap changes. A cut-off write or erase can't make an entry or change one, since
+// both leave ones where a record has zeros, and every tear is caught.
 
 part of berger
 
@@ -21,6 +26,16 @@ BadGeometry is Shown {
     }
   }
 }
+
+// The steps of an append. First erase the sector, if there is one, and only once that has finished,
+// write the bytes at the offset. If either is cut off, read the memory and ask again.
+pub data AppendSteps { erase_sector: Size?, offset: Size, bytes: List<u8> }
+
+// The same steps, without the bytes.
+pub data Placement { erase_sector: Size?, offset: Size }
+
+// A slot's number, counting through all of the sectors, and the lap on which it's written.
+data Position { slot: Size, lap: Lap }
 
 // Sets up a log whose slots are `slot_size` bytes long.
 pub fn CircularLog.new(
@@ -48,3 +63,99 @@ pub fn CircularLog.sector_size(self) -> Size { @slots_per_sector * @slot_size() 
 
 // The number of bytes in all of the sectors.
 pub fn CircularLog.memory_size(self) -> Size { @sectors * @sector_size() }
+
+// Returns the latest entry, or none if the log has no entries.
+pub fn CircularLog.latest(self, memory: [u8]) -> List<u8>? fails WrongSize {
+  check_size(memory, @memory_size())
+  var entry = List.filled(@entry_size(), u8(0)), scratch = List.filled(@slot_size(), u8(0))
+  if @latest_into(memory, edit entry, edit scratch) { entry } else { none }
+}
+
+// Like latest, but fills a buffer of the caller's, or returns false and leaves it as it was.
+// `scratch` is room to work in, as long as a slot.
+pub fn CircularLog.latest_into(self, memory: [u8], edit entry: [u8], edit scratch: [u8]) -> Bool
+    fails WrongSize {
+  check_size(memory, @memory_size())
+  check_size(entry, @entry_size())
+  check_size(scratch, @slot_size())
+
+  latest = @find_latest(memory, edit scratch) else return false
+  _ = @format.read(@slot(memory, latest.slot), edit scratch)
+  entry.copy_from(scratch[..entry.size])
+  true
+}
+
+// Returns the steps that add an entry to the log. It's the caller who takes them.
+pub fn CircularLog.append(self, memory: [u8], entry: [u8]) -> AppendSteps
+    fails WrongSize | DataTooWide {
+  check_size(memory, @memory_size())
+  var bytes = List.filled(@slot_size(), u8(0)), scratch = List.filled(@slot_size(), u8(0))
+  placement = @append_into(memory, entry, edit bytes, edit scratch)
+  AppendSteps { erase_sector: placement.erase_sector, offset: placement.offset, bytes }
+}
+
+// Like append, but puts the bytes to write in a buffer of the caller's, which a failure leaves as
+// it was. `scratch` is room to work in. Both are as long as a slot.
+pub fn CircularLog.append_into(
+  self,
+  memory: [u8],
+  entry: [u8],
+  edit bytes: [u8],
+  edit scratch: [u8],
+) -> Placement fails WrongSize | DataTooWide {
+  check_size(memory, @memory_size())
+  check_size(bytes, @slot_size())
+  check_size(scratch, @slot_size())
+  @format.check_entry(entry)
+
+  next = @next_position(memory, @find_latest(memory, edit scratch))
+  @format.write(entry, next.lap, edit bytes, edit scratch)
+  Placement { erase_sector: @sector_to_erase(memory, next.slot), offset: next.slot * @slot_size() }
+}
+
+// Finds the last entry before the lap changes.
+fn CircularLog.find_latest(self, memory: [u8], edit scratch: [u8]) -> Position? {
+  var latest: Position? = none
+  for slot in 0..@slot_count() {
+    lap = @format.read(@slot(memory, slot), edit scratch) else continue
+    if latest is some(earlier) and earlier.lap != lap { break }
+    latest = Position { slot, lap }
+  }
+
+  latest
+}
+
+// Where the next entry goes. That's the start of a sector unless the latest entry's has a slot
+// left.
+fn CircularLog.next_position(self, memory: [u8], latest: Position?) -> Position {
+  some(last) = latest else return Position { slot: 0, lap: :even }
+  slot = @end_of_used(memory, last.slot / @slots_per_sector)
+  if slot < @slot_count() {
+    Position { slot, lap: last.lap }
+  } else {
+    Position { slot: 0, lap: last.lap.next() }
+  }
+}
+
+// A sector has to be all blank before its first slot is written.
+fn CircularLog.sector_to_erase(self, memory: [u8], slot: Size) -> Size? {
+  sector = slot / @slots_per_sector
+  if slot == @first_slot(sector) and @end_of_used(memory, sector) > slot { sector } else { none }
+}
+
+// Returns the slot after the sector's last used one, or its first slot if it's all blank.
+fn CircularLog.end_of_used(self, memory: [u8], sector: Size) -> Size {
+  for slot in reverse @first_slot(sector)..@first_slot(sector + 1) {
+    if not is_blank(@slot(memory, slot)) { return slot + 1 }
+  }
+
+  @first_slot(sector)
+}
+
+fn CircularLog.first_slot(self, sector: Size) -> Size { sector * @slots_per_sector }
+
+fn CircularLog.slot_count(self) -> Size { @first_slot(@sectors) }
+
+fn CircularLog.slot(self, memory: [u8], slot: Size) -> [u8] {
+  memory[slot * @slot_size()..slot * @slot_size() + @slot_size()]
+}

@@ -17,6 +17,13 @@ SlotTooSmall is Shown {
   }
 }
 
+// The first time round the memory is an even lap, which is stored as a zero.
+type Lap = even | odd
+
+fn Lap.next(self) -> Lap {
+  if self is :even { :odd } else { :even }
+}
+
 type SlotFormat { layout: Layout, size: Size }
 
 fn SlotFormat.new(entry_bits: EntryBits, size: Size) -> SlotFormat fails SlotTooSmall {
@@ -34,3 +41,43 @@ fn SlotFormat.new(entry_bits: EntryBits, size: Size) -> SlotFormat fails SlotToo
 fn SlotFormat.entry_bits(self) -> EntryBits { @layout.data_bits - 1 }
 
 fn SlotFormat.entry_size(self) -> Size { (@entry_bits() + 7) / 8 }
+
+// Returns the lap of the slot's entry, and leaves the entry at the start of `scratch`. Returns none
+// if the slot has no readable entry.
+fn SlotFormat.read(self, slot: [u8], edit scratch: [u8]) -> Lap? {
+  require slot.size == @size, scratch.size == @size
+
+  if not is_blank(slot[@layout.record_size()..]) { return none }
+  @layout.decode_into(slot[..@layout.record_size()], edit scratch[..@layout.data_size()]) catch _ {
+    return none
+  }
+
+  lap: Lap = if scratch[@lap_byte()] & @lap_mask() == 0 { :even } else { :odd }
+  scratch[@lap_byte()] &= ~@lap_mask()
+  lap
+}
+
+// Fills `slot` with the bytes to write for an entry that `check_entry` has accepted.
+fn SlotFormat.write(self, entry: [u8], lap: Lap, edit slot: [u8], edit scratch: [u8]) {
+  require slot.size == @size, scratch.size == @size
+
+  scratch[@lap_byte()] = 0
+  scratch[..entry.size].copy_from(entry)
+  if lap is :odd { scratch[@lap_byte()] |= @lap_mask() }
+  @layout.encode_into(scratch[..@layout.data_size()], edit slot[..@layout.record_size()])
+  slot[@layout.record_size()..].fill(0xff)
+}
+
+fn SlotFormat.check_entry(self, entry: [u8]) {
+  check_size(entry, @entry_size())
+  if entry.get(@lap_byte()) is some(last) and last >= @lap_mask() {
+    fail DataTooWide { data_bits: @entry_bits() }
+  }
+}
+
+// The lap is in the data's last byte, which is past the entry's end if that fills its own.
+fn SlotFormat.lap_byte(self) -> Size { @entry_bits() / 8 }
+
+fn SlotFormat.lap_mask(self) -> u8 { u8(1) << (@entry_bits() % 8) }
+
+fn is_blank(bytes: [u8]) -> Bool { bytes.all(byte => byte == 0xff) }

@@ -1,0 +1,53 @@
+// A fob that holds a log of numbers, and stands in for the hardware.
+
+import berger { AppendSteps, CircularLog }
+import ./helpers { blank, number_data, with_missed, zero_positions }
+
+pub data Fob { log: CircularLog, entry_bits: Size, memory: List<u8> }
+
+pub fn Fob.new(
+  entry_bits: Size = 28,
+  slot_size: Size = 4,
+  slots_per_sector: Size = 2,
+  sectors: Size = 3,
+) -> Fob {
+  log = CircularLog.new(entry_bits, slot_size, slots_per_sector, sectors)
+  Fob { log, entry_bits, memory: blank(slot_size * slots_per_sector * sectors) }
+}
+
+pub fn Fob.steps_for(self, number: Int) -> AppendSteps {
+  @log.append(@memory, number_data(number, @entry_bits))
+}
+
+// Appends a number, and returns the sector that was erased and the offset that was written at.
+pub fn Fob.append(edit self, number: Int) -> (Int?, Int) {
+  steps = @steps_for(number)
+  @take_steps(steps, steps.bytes)
+}
+
+// The same, but the write misses one bit.
+pub fn Fob.append_torn(edit self, number: Int) -> (Int?, Int) {
+  steps = @steps_for(number)
+  @take_steps(steps, with_missed(steps.bytes, zero_positions(steps.bytes)[..1]))
+}
+
+pub fn Fob.append_up_to(edit self, last: Int) {
+  for number in 1..=last { _ = @append(number) }
+}
+
+pub fn Fob.latest(self) -> Int? { @log.latest(@memory).map(entry => number_in(entry)) }
+
+fn Fob.take_steps(edit self, steps: AppendSteps, written: [u8]) -> (Int?, Int) {
+  if steps.erase_sector is some(sector) {
+    @memory[sector * @log.sector_size()..(sector + 1) * @log.sector_size()].fill(0xff)
+  }
+
+  for i, byte in written {
+    expect @memory[steps.offset + i] == 0xff
+    @memory[steps.offset + i] = byte
+  }
+
+  (steps.erase_sector, steps.offset)
+}
+
+fn number_in(entry: [u8]) -> Int { Int(entry.load_le64_padded()) }
