@@ -64,6 +64,23 @@ pub fn CircularLog.sector_size(self) -> Size { @slots_per_sector * @slot_size() 
 // The number of bytes in all of the sectors.
 pub fn CircularLog.memory_size(self) -> Size { @sectors * @sector_size() }
 
+// Returns the log's entries, oldest first.
+pub fn CircularLog.entries(self, memory: [u8]) -> List<List<u8>> fails WrongSize {
+  check_size(memory, @memory_size())
+  var scratch = List.filled(@slot_size(), u8(0))
+  latest = @find_latest(memory, edit scratch) else return []
+
+  // Once a sector is full, the next may be half erased at any time, so it's left out.
+  sector = latest.slot / @slots_per_sector
+  is_full = @end_of_used(memory, sector) == @first_slot(sector + 1)
+  oldest = @first_slot(sector + if is_full { 2 } else { 1 })
+  if oldest >= @slot_count() {
+    return @entries_between(memory, oldest - @slot_count(), latest.slot + 1)
+  }
+
+  @entries_between(memory, oldest, @slot_count()) + @entries_between(memory, 0, latest.slot + 1)
+}
+
 // Returns the latest entry, or none if the log has no entries.
 pub fn CircularLog.latest(self, memory: [u8]) -> List<u8>? fails WrongSize {
   check_size(memory, @memory_size())
@@ -123,6 +140,17 @@ fn CircularLog.find_latest(self, memory: [u8], edit scratch: [u8]) -> Position? 
   }
 
   latest
+}
+
+fn CircularLog.entries_between(self, memory: [u8], start: Size, end: Size) -> List<List<u8>> {
+  var entries = List<List<u8>>(), scratch = List.filled(@slot_size(), u8(0))
+  for slot in start..end {
+    if @format.read(@slot(memory, slot), edit scratch) is not none {
+      entries.push(copy scratch[..@entry_size()])
+    }
+  }
+
+  entries
 }
 
 // Where the next entry goes. That's the start of a sector unless the latest entry's has a slot

@@ -35,6 +35,8 @@ pub fn Fob.append_up_to(edit self, last: Int) {
   for number in 1..=last { _ = @append(number) }
 }
 
+pub fn Fob.entries(self) -> List<Int> { @log.entries(@memory).map(entry => number_in(entry)) }
+
 pub fn Fob.latest(self) -> Int? { @log.latest(@memory).map(entry => number_in(entry)) }
 
 fn Fob.take_steps(edit self, steps: AppendSteps, written: [u8]) -> (Int?, Int) {

@@ -5,14 +5,42 @@ import ./helpers { blank, random_data, to_bits, to_bytes }
 
 test "appends fill the slots in order, and then erase the first sector" {
   var fob = Fob.new()
-  expect fob.latest() is none
-  for number in 1..=6 {
+  expect fob.latest() is none and fob.entries() == []
+  for number in 1..=5 {
     expect fob.append(number) == (none, 4 * (number - 1))
     expect fob.latest() == number
   }
 
+  expect fob.entries() == [1, 2, 3, 4, 5]
+  expect fob.append(6) == (none, 20)
+  expect fob.latest() == 6 and fob.entries() == [3, 4, 5, 6]
   expect fob.append(7) == (0, 0)
-  expect fob.latest() == 7
+  expect fob.latest() == 7 and fob.entries() == [3, 4, 5, 6, 7]
+}
+
+test "a half-erased sector has already left the log, and is erased again" {
+  var fob = Fob.new()
+  fob.append_up_to(6)
+  expect fob.steps_for(7).erase_sector == 0
+  fob.memory[4..8].fill(0xff)
+  expect fob.entries() == [3, 4, 5, 6]
+  expect fob.append(8) == (0, 0)
+  expect fob.entries() == [3, 4, 5, 6, 8]
+}
+
+test "a torn write that fills a sector drops the next one's entries" {
+  var fob = Fob.new()
+  fob.append_up_to(5)
+  expect fob.append_torn(6) == (none, 20)
+  expect fob.entries() == [3, 4, 5]
+  expect fob.append(7) == (0, 0)
+  expect fob.entries() == [3, 4, 5, 7]
+}
+
+test "equal entries are separate entries, even if they're all zeros or all ones" {
+  var fob = Fob.new()
+  for number in [0, 0, 268_435_455, 268_435_455] { _ = fob.append(number) }
+  expect fob.entries() == [0, 0, 268_435_455, 268_435_455]
 }
 
 test "a torn slot is skipped, and a sector with nothing but torn slots is erased" {
@@ -23,13 +51,13 @@ test "a torn slot is skipped, and a sector with nothing but torn slots is erased
   expect fob.append_torn(3) == (none, 8)
   expect fob.latest() == 1
   expect fob.append(4) == (1, 8)
-  expect fob.latest() == 4
+  expect fob.latest() == 4 and fob.entries() == [1, 4]
 }
 
 test "a log with no entries starts again at its first slot" {
   var fob = Fob.new()
   expect fob.append_torn(1) == (none, 0)
-  expect fob.latest() is none
+  expect fob.latest() is none and fob.entries() == []
   expect fob.append(2) == (0, 0)
   expect fob.latest() == 2
 }
@@ -37,7 +65,7 @@ test "a log with no entries starts again at its first slot" {
 test "the log goes round any number of times" {
   var fob = Fob.new()
   fob.append_up_to(1000)
-  expect fob.latest() == 1000
+  expect fob.latest() == 1000 and fob.entries() == [997, 998, 999, 1000]
   expect fob.append(1001) == (2, 16)
 }
 
@@ -45,7 +73,7 @@ test "two sectors of one slot take turns" {
   var fob = Fob.new(slots_per_sector: 1, sectors: 2)
   for number, steps in [(none, 0), (none, 4), (0, 0), (1, 4), (0, 0)] {
     expect fob.append(number + 1) == steps
-    expect fob.latest() == number + 1
+    expect fob.latest() == number + 1 and fob.entries() == [number + 1]
   }
 }
 
@@ -54,7 +82,7 @@ test "a word that stands for no data is skipped, and so is cleared padding" {
   var fob = Fob.new(entry_bits)
   fob.append_up_to(1)
   fob.memory[4..8].copy_from(damage)
-  expect fob.latest() == 1
+  expect fob.latest() == 1 and fob.entries() == [1]
   expect fob.append(2) == (none, 8)
 }
 
@@ -97,12 +125,14 @@ test "an entry that's too wide or the wrong size is refused, and so is memory of
 
   actual = each(0, 23, 25)
   expect log.append(blank(actual), [1, 0, 0, 0]) fails WrongSize { expected: 24, actual }
+  expect log.entries(blank(actual)) fails WrongSize { expected: 24, actual }
   expect log.latest(blank(actual)) fails WrongSize { expected: 24, actual }
 }
 
 test "a few bytes are refused without making room for a huge slot" {
   log = CircularLog.new(0xffff_ffff, 1 << 40, 1, 2)
   limits = tasks.Limits { memory: 1 << 20 }
+  expect tasks.isolated(limits: limits, () => log.entries([1, 2, 3])) fails WrongSize { .. }
   expect tasks.isolated(limits: limits, () => log.latest([1, 2, 3])) fails WrongSize { .. }
   expect tasks.isolated(limits: limits, () => log.append([1, 2, 3], [])) fails WrongSize { .. }
 }
