@@ -1,0 +1,169 @@
+// Pulls the fob away during erases and writes, and compares the log with a model.
+
+import berger { CircularLog }
+import random
+import ./helpers { blank, random_data, with_missed, zero_positions }
+
+type EntryBits = Int where 0 <= it <= 40
+type SpareBytes = Int where 0 <= it <= 2
+type SlotsPerSector = Int where 1 <= it <= 4
+type Sectors = Int where 2 <= it <= 4
+
+data Shape {
+  entry_bits: EntryBits,
+  spare_bytes: SpareBytes,
+  slots: SlotsPerSector,
+  sectors: Sectors,
+}
+
+type Pull = after_append | during_erase | before_write | during_write
+
+// The model is told what happened, and never reads the memory.
+data ModelSector { used_slots: Size = 0, entries: List<List<u8>> = [] }
+data Model { slots: Size, sectors: List<ModelSector>, latest_sector: Size? = none }
+
+// The sector and the slot within it that the next append takes.
+fn Model.next_slot(self) -> (Size, Size) {
+  sector = @latest_sector else return (0, 0)
+  used = @sectors[sector].used_slots
+  if used < @slots { (sector, used) } else { ((sector + 1) % @sectors.size, 0) }
+}
+
+// Notes a write that cleared some bits, which left an entry if it cleared them all.
+fn Model.write(edit self, entry: List<u8>?) {
+  (sector, slot) = @next_slot()
+  if slot == 0 { @sectors[sector] = ModelSector {} }
+  @sectors[sector].used_slots += 1
+  if entry is some(whole) {
+    @sectors[sector].entries.push(whole)
+    @latest_sector = sector
+  }
+}
+
+fn Model.entries(self) -> List<List<u8>> {
+  latest = @latest_sector else return []
+  var entries = List<List<u8>>()
+  for ahead in 1..=@sectors.size {
+    if ahead == 1 and @sectors[latest].used_slots == @slots { continue }
+    entries.extend(@sectors[(latest + ahead) % @sectors.size].entries)
+  }
+
+  entries
+}
+
+data Dock { log: CircularLog, memory: List<u8>, model: Model, finished: List<List<u8>> = [] }
+
+fn Shape.log(self) -> CircularLog {
+  slot_size = (@entry_bits + 1 + berger.spare_bits_needed(@entry_bits + 1)).ceil_div(8)
+  CircularLog.new(@entry_bits, slot_size + @spare_bytes, @slots, @sectors)
+}
+
+fn Dock.new(shape: Shape) -> Dock {
+  model = Model { slots: shape.slots, sectors: List.filled(shape.sectors, ModelSector {}) }
+  Dock { log: shape.log(), memory: blank(shape.log().memory_size()), model }
+}
+
+// Sets some of the zeros, which may be none or all of them: one bit, a run of them, or a
+// scattering.
+fn with_some_ones(bytes: [u8], edit rng: random.Rng) -> List<u8> {
+  zeros = zero_positions(bytes)
+  start = rng.below(zeros.size + 1)
+  missed = match rng.below(4) {
+    0 => copy zeros[start..].first_items(1)
+    1 => copy zeros[start..]
+    2 => copy zeros[..start]
+    else => zeros.filter(_ => rng.below(2) == 0)
+  }
+
+  with_missed(bytes, missed)
+}
+
+fn Dock.append(edit self, entry: List<u8>, pull: Pull, edit rng: random.Rng) {
+  steps = @log.append(@memory, entry)
+  (sector, slot) = @model.next_slot()
+  (start, end) = (sector * @log.sector_size(), (sector + 1) * @log.sector_size())
+  needs_erase = slot == 0 and @memory[start..end] != blank(end - start)
+  expect steps.erase_sector == if needs_erase { sector } else { none }
+  expect steps.offset == start + slot * @log.slot_size()
+
+  if needs_erase {
+    half_erased = with_some_ones(@memory[start..end], edit rng)
+    @memory[start..end].copy_from(
+      if pull is :during_erase { half_erased } else { blank(end - start) }
+    )
+  }
+
+  if pull is :during_erase | :before_write { return }
+
+  written = if pull is :during_write { with_some_ones(steps.bytes, edit rng) } else { steps.bytes }
+  edit target = @memory[steps.offset..steps.offset + @log.slot_size()]
+  expect target == blank(target.size)
+  target.copy_from(written)
+  if written == steps.bytes {
+    @model.write(entry)
+    @finished.push(entry)
+  } else if written != blank(written.size) {
+    @model.write(none)
+  }
+}
+
+fn Dock.expect_promises(self) {
+  entries = @log.entries(@memory)
+  expect entries == @model.entries()
+  expect @finished.ends_with(entries)
+  expect @log.latest(@memory) == @finished.last()
+}
+
+test "the log agrees with its model, however the fob is pulled" (shape: Shape, seed: u32) {
+  var dock = Dock.new(shape), rng = random.new(seed)
+  pulls_in_eight = rng.below(8)
+  for _ in 0..80 {
+    pull = if rng.below(8) < pulls_in_eight { Pull.all[1 + rng.below(3)] } else { :after_append }
+    dock.append(random_data(shape.entry_bits, u32(rng.below(1000))), pull, edit rng)
+    dock.expect_promises()
+  }
+}
+
+test "a small log survives every short series of pulls, from each point in its first two laps" {
+  (slots, sectors) = each([(1, 2), (2, 2), (1, 3), (2, 3)])
+  var start = Dock.new(Shape { entry_bits: 8, spare_bytes: 0, slots, sectors })
+  var rng = random.new(1)
+  for number in 0..=2 * slots * sectors {
+    for series in 0..4.pow(4) {
+      var dock = copy start
+      for turn in 0..4 {
+        dock.append([u8(100 + turn)], Pull.all[(series >> (2 * turn)) & 3], edit rng)
+        dock.expect_promises()
+      }
+    }
+
+    start.append([u8(number)], :after_append, edit rng)
+  }
+}
+
+// Other writers void the promises about the history, but not these.
+test "in any memory, the latest entry is the last, and a write goes to blank bytes" (
+  shape: Shape,
+  seed: u32,
+) {
+  log = shape.log()
+  var dock = Dock.new(shape), rng = random.new(seed), slots = [blank(log.slot_size())].list()
+  for number in 0..2 * shape.slots * shape.sectors {
+    entry = random_data(shape.entry_bits, u32(number))
+    slots.push(log.append(dock.memory, entry).bytes)
+    slots.push(if number % 2 == 0 { slots[0] } else { random_data(8 * log.slot_size(), seed) })
+    dock.append(entry, :after_append, edit rng)
+  }
+
+  var memory = List<u8>()
+  while memory.size < log.memory_size() { memory.extend(slots[rng.below(slots.size)]) }
+  entries = log.entries(memory)
+  expect log.latest(memory) == entries.last()
+
+  steps = log.append(memory, random_data(shape.entry_bits, seed))
+  if steps.erase_sector is some(sector) {
+    memory[sector * log.sector_size()..(sector + 1) * log.sector_size()].fill(0xff)
+  }
+
+  expect memory[steps.offset..steps.offset + log.slot_size()] == slots[0]
+}
