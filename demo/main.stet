@@ -1,9 +1,9 @@
-// A dock logs rides on a key fob, and one rider pulls the fob away too soon.
-import berger
+// A dock logs rides on a key fob, and twice the rider pulls the fob away too soon.
+import berger { CircularLog }
 
-// A ride is its dock and its minutes, in 14 bits each. That leaves 4 spare bits in a 4-byte page.
+// A ride is its dock and its minutes, in 14 bits each. That leaves 4 bits of a 4-byte slot for the
+// log.
 const field_bits = 14
-const page_size = 4
 
 type Field = Int where 0 <= it < 1 << field_bits
 
@@ -16,33 +16,60 @@ fn Ride.from_data(data: [u8]) -> Ride {
   Ride { dock: number % (1 << field_bits), minutes: number >> field_bits }
 }
 
-// Stands in for the hardware, where a write can only clear bits.
-fn write(edit fob: [u8], page: Size, bytes: [u8]) {
-  for i, byte in bytes { fob[page * page_size + i] &= byte }
+type Pull = afterward | during_erase | during_write
+
+// These two stand in for the hardware, where an erase sets bits and a write can only clear them.
+fn erase(edit fob: [u8], offset: Size, size: Size) { fob[offset..offset + size].fill(0xff) }
+
+fn write(edit fob: [u8], offset: Size, bytes: [u8]) {
+  for i, byte in bytes { fob[offset + i] &= byte }
+}
+
+// Takes the steps that the log gives, until the fob is pulled away.
+fn store(log: CircularLog, edit fob: [u8], ride: Ride, pull: Pull) {
+  steps = log.append(fob, ride.to_data())
+  if steps.erase_sector is some(sector) {
+    if pull is :during_erase {
+      erase(edit fob, sector * log.sector_size(), log.sector_size() / 2)
+      return Console.print("  pulled while erasing sector {sector}")
+    }
+
+    erase(edit fob, sector * log.sector_size(), log.sector_size())
+    Console.print("  erased sector {sector}")
+  }
+
+  if pull is :during_write {
+    write(edit fob, steps.offset, steps.bytes[..2])
+    return Console.print("  pulled while writing at {steps.offset}")
+  }
+
+  write(edit fob, steps.offset, steps.bytes)
 }
 
 fn main() {
-  layout = berger.plan(2 * field_bits, 8 * page_size - 2 * field_bits, :every_tear)
-  Console.print("using a {layout.code} code, with {layout.check_bits} check bits")
+  log = CircularLog.new(2 * field_bits, slot_size: 4, slots_per_sector: 2, sectors: 3)
+  var fob = List.filled(log.memory_size(), u8(0xff))
 
-  var fob = [u8(0xff); 4 * page_size]
-  write(edit fob, 0, layout.encode(Ride { dock: 412, minutes: 23 }.to_data()))
+  // After a pull, the rider puts the fob back and the dock tries the same ride again.
+  visits = [
+    (Ride { dock: 412, minutes: 23 }, Pull.afterward),
+    (Ride { dock: 77, minutes: 9 }, Pull.during_write),
+    (Ride { dock: 77, minutes: 9 }, Pull.afterward),
+    (Ride { dock: 130, minutes: 41 }, Pull.afterward),
+    (Ride { dock: 8, minutes: 15 }, Pull.afterward),
+    (Ride { dock: 56, minutes: 30 }, Pull.afterward),
+    (Ride { dock: 901, minutes: 12 }, Pull.during_erase),
+    (Ride { dock: 901, minutes: 12 }, Pull.afterward),
+  ]
 
-  // This write stops before its last byte.
-  write(edit fob, 1, layout.encode(Ride { dock: 77, minutes: 9 }.to_data())[..3])
-
-  // A torn page is left alone until it's erased, so the dock tries again on the next blank one.
-  if layout.check_all(fob).find(:blank) is some(page) {
-    write(edit fob, page, layout.encode(Ride { dock: 77, minutes: 9 }.to_data()))
+  for (ride, pull) in visits {
+    Console.print("a ride to dock {ride.dock}")
+    store(log, edit fob, ride, pull)
+    Console.print("  the log has {log.entries(fob).map(entry => Ride.from_data(entry).dock)}")
   }
 
-  for page, label in layout.check_all(fob) {
-    match label {
-      :blank | :torn => Console.print("page {page}: {label}")
-      :whole => {
-        ride = Ride.from_data(layout.decode(fob[page * page_size..(page + 1) * page_size]))
-        Console.print("page {page}: {ride.minutes} minutes, to dock {ride.dock}")
-      }
-    }
+  if log.latest(fob) is some(entry) {
+    ride = Ride.from_data(entry)
+    Console.print("the latest ride was {ride.minutes} minutes, to dock {ride.dock}")
   }
 }

@@ -1,14 +1,29 @@
 import system { FakeLog, FakeStdout }
 
-test "the interrupted ride is logged once, on the next page" {
+test "the log goes round, and each interrupted ride is logged once" {
   var stdout = FakeStdout.new()
   code = with Console = edit stdout, Log = FakeLog.new() { main() }
   expect code == 0
   expect stdout.out.utf8_lossy().lines() == [
-    "using a balanced code, with 3 check bits",
-    "page 0: 23 minutes, to dock 412",
-    "page 1: torn",
-    "page 2: 9 minutes, to dock 77",
-    "page 3: blank",
+    "a ride to dock 412",
+    "  the log has [412]",
+    "a ride to dock 77",
+    "  pulled while writing at 4",
+    "  the log has [412]",
+    "a ride to dock 77",
+    "  the log has [412, 77]",
+    "a ride to dock 130",
+    "  the log has [412, 77, 130]",
+    "a ride to dock 8",
+    "  the log has [412, 77, 130, 8]",
+    "a ride to dock 56",
+    "  the log has [77, 130, 8, 56]",
+    "a ride to dock 901",
+    "  pulled while erasing sector 0",
+    "  the log has [77, 130, 8, 56]",
+    "a ride to dock 901",
+    "  erased sector 0",
+    "  the log has [77, 130, 8, 56, 901]",
+    "the latest ride was 12 minutes, to dock 901",
   ]
 }
