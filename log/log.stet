@@ -13,6 +13,8 @@ const max_memory_size = 1 << 56
 // The shape of a log: a row of equal sectors, each a row of equal slots. It holds no state, and
 // isn't stored in the memory, so a writer and its readers must agree on it.
 pub type CircularLog { format: SlotFormat, slots_per_sector: Size, sectors: Size }
+  claim @slots_per_sector >= 1 and @sectors >= 2
+  claim @sectors * @slots_per_sector * @format.size <= max_memory_size
 
 // Why sectors and slots can't make up a log.
 pub type BadGeometry = too_few_sectors | no_slots | too_large
@@ -44,6 +46,24 @@ pub fn CircularLog.new(
   slots_per_sector: Size,
   sectors: Size,
 ) -> CircularLog fails BadGeometry | SlotTooSmall {
+  spec needed_size = slot_size_needed(entry_bits)
+  spec memory_size = sectors * slots_per_sector * slot_size
+  claim succeeds
+    == (sectors >= 2
+      and slots_per_sector >= 1
+      and slot_size >= needed_size
+      and memory_size <= 1 << 56)
+  claim if fails SlotTooSmall { needed, .. } { needed == needed_size }
+  claim if succeeds {
+    result.format.entry_bits() == entry_bits
+      and result.slot_size() == slot_size
+      and result.slots_per_sector == slots_per_sector
+      and result.sectors == sectors
+  }
+
+  claim never panics
+  claim terminates
+
   if sectors < 2 { fail BadGeometry.too_few_sectors }
   if slots_per_sector == 0 { fail BadGeometry.no_slots }
 
@@ -66,6 +86,10 @@ pub fn CircularLog.memory_size(self) -> Size { @sectors * @sector_size() }
 
 // Returns the log's entries, oldest first.
 pub fn CircularLog.entries(self, memory: [u8]) -> List<List<u8>> fails WrongSize {
+  claim fails == (memory.size != @memory_size())
+  claim never panics
+  claim terminates
+
   check_size(memory, @memory_size())
   var scratch = List.filled(@slot_size(), u8(0))
   latest = @find_latest(memory, edit scratch) else return []
@@ -83,6 +107,10 @@ pub fn CircularLog.entries(self, memory: [u8]) -> List<List<u8>> fails WrongSize
 
 // Returns the latest entry, or none if the log has no entries.
 pub fn CircularLog.latest(self, memory: [u8]) -> List<u8>? fails WrongSize {
+  claim fails == (memory.size != @memory_size())
+  claim never panics
+  claim terminates
+
   check_size(memory, @memory_size())
   var entry = List.filled(@entry_size(), u8(0)), scratch = List.filled(@slot_size(), u8(0))
   if @latest_into(memory, edit entry, edit scratch) { entry } else { none }
@@ -92,6 +120,15 @@ pub fn CircularLog.latest(self, memory: [u8]) -> List<u8>? fails WrongSize {
 // `scratch` is room to work in, as long as a slot.
 pub fn CircularLog.latest_into(self, memory: [u8], edit entry: [u8], edit scratch: [u8]) -> Bool
     fails WrongSize {
+  claim succeeds
+    == (memory.size == @memory_size()
+      and entry.size == @entry_size()
+      and scratch.size == @slot_size())
+  claim if fails or not result { entry == old entry }
+  claim never panics
+  claim terminates
+  claim never allocates
+
   check_size(memory, @memory_size())
   check_size(entry, @entry_size())
   check_size(scratch, @slot_size())
@@ -105,6 +142,10 @@ pub fn CircularLog.latest_into(self, memory: [u8], edit entry: [u8], edit scratc
 // Returns the steps that add an entry to the log. It's the caller who takes them.
 pub fn CircularLog.append(self, memory: [u8], entry: [u8]) -> AppendSteps
     fails WrongSize | DataTooWide {
+  claim succeeds == (memory.size == @memory_size() and @format.fits(entry))
+  claim never panics
+  claim terminates
+
   check_size(memory, @memory_size())
   var bytes = List.filled(@slot_size(), u8(0)), scratch = List.filled(@slot_size(), u8(0))
   placement = @append_into(memory, entry, edit bytes, edit scratch)
@@ -120,6 +161,13 @@ pub fn CircularLog.append_into(
   edit bytes: [u8],
   edit scratch: [u8],
 ) -> Placement fails WrongSize | DataTooWide {
+  spec has_buffers = (old bytes).size == @slot_size() and (old scratch).size == @slot_size()
+  claim succeeds == (memory.size == @memory_size() and @format.fits(entry) and has_buffers)
+  claim if fails { bytes == old bytes }
+  claim never panics
+  claim terminates
+  claim never allocates
+
   check_size(memory, @memory_size())
   check_size(bytes, @slot_size())
   check_size(scratch, @slot_size())
@@ -132,6 +180,9 @@ pub fn CircularLog.append_into(
 
 // Finds the last entry before the lap changes.
 fn CircularLog.find_latest(self, memory: [u8], edit scratch: [u8]) -> Position? {
+  require memory.size == @memory_size(), scratch.size == @slot_size()
+  claim if result is some(found) { found.slot < @slot_count() }
+
   var latest: Position? = none
   for slot in 0..@slot_count() {
     lap = @format.read(@slot(memory, slot), edit scratch) else continue
@@ -173,6 +224,9 @@ fn CircularLog.sector_to_erase(self, memory: [u8], slot: Size) -> Size? {
 
 // Returns the slot after the sector's last used one, or its first slot if it's all blank.
 fn CircularLog.end_of_used(self, memory: [u8], sector: Size) -> Size {
+  require memory.size == @memory_size(), sector < @sectors
+  claim @first_slot(sector) <= result <= @first_slot(sector) + @slots_per_sector
+
   for slot in reverse @first_slot(sector)..@first_slot(sector + 1) {
     if not is_blank(@slot(memory, slot)) { return slot + 1 }
   }
@@ -185,5 +239,8 @@ fn CircularLog.first_slot(self, sector: Size) -> Size { sector * @slots_per_sect
 fn CircularLog.slot_count(self) -> Size { @first_slot(@sectors) }
 
 fn CircularLog.slot(self, memory: [u8], slot: Size) -> [u8] {
+  require memory.size == @memory_size(), slot < @slot_count()
+  claim result.size == @slot_size()
+
   memory[slot * @slot_size()..slot * @slot_size() + @slot_size()]
 }

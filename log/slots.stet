@@ -25,8 +25,15 @@ fn Lap.next(self) -> Lap {
 }
 
 type SlotFormat { layout: Layout, size: Size }
+  claim @layout.code != :modular and @layout.record_size() <= @size
 
 fn SlotFormat.new(entry_bits: EntryBits, size: Size) -> SlotFormat fails SlotTooSmall {
+  claim if succeeds { result.entry_bits() == entry_bits and result.size == size }
+  claim fails == (size < slot_size_needed(entry_bits))
+  claim if fails SlotTooSmall { needed, available } {
+    needed == slot_size_needed(entry_bits) and available == size
+  }
+
   data_bits = entry_bits + 1
 
   // A huge slot has more bits than a Size can count, and no code has a use for more than these.
@@ -60,6 +67,8 @@ fn SlotFormat.read(self, slot: [u8], edit scratch: [u8]) -> Lap? {
 // Fills `slot` with the bytes to write for an entry that `check_entry` has accepted.
 fn SlotFormat.write(self, entry: [u8], lap: Lap, edit slot: [u8], edit scratch: [u8]) {
   require slot.size == @size, scratch.size == @size
+  proved require @fits(entry)
+  claim succeeds
 
   scratch[@lap_byte()] = 0
   scratch[..entry.size].copy_from(entry)
@@ -69,6 +78,8 @@ fn SlotFormat.write(self, entry: [u8], lap: Lap, edit slot: [u8], edit scratch: 
 }
 
 fn SlotFormat.check_entry(self, entry: [u8]) {
+  claim succeeds == @fits(entry)
+
   check_size(entry, @entry_size())
   if entry.get(@lap_byte()) is some(last) and last >= @lap_mask() {
     fail DataTooWide { data_bits: @entry_bits() }
@@ -81,3 +92,14 @@ fn SlotFormat.lap_byte(self) -> Size { @entry_bits() / 8 }
 fn SlotFormat.lap_mask(self) -> u8 { u8(1) << (@entry_bits() % 8) }
 
 fn is_blank(bytes: [u8]) -> Bool { bytes.all(byte => byte == 0xff) }
+
+spec fn slot_size_needed(entry_bits: EntryBits) -> Int {
+  (entry_bits + 1 + spare_bits_needed(entry_bits + 1, :every_tear) + 7) / 8
+}
+
+// Whether the entry is the right length, and has no ones beyond its bits.
+spec fn SlotFormat.fits(self, entry: [u8]) -> Bool {
+  bits_in_last = @entry_bits() % 8
+  entry.size == (@entry_bits() + 7) / 8
+    and (bits_in_last == 0 or Int(entry[entry.size - 1]) < 1 << bits_in_last)
+}
