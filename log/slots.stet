@@ -53,12 +53,16 @@ fn SlotFormat.entry_size(self) -> Size { (@entry_bits() + 7) / 8 }
 // if the slot has no readable entry.
 fn SlotFormat.read(self, slot: [u8], edit scratch: [u8]) -> Lap? {
   require slot.size == @size, scratch.size == @size
+  claim result == @content(slot).lap
+  claim if result is not none { scratch[..@entry_size()] == @content(slot).entry }
 
+  proof unfold @content(slot)
   if not is_blank(slot[@layout.record_size()..]) { return none }
   @layout.decode_into(slot[..@layout.record_size()], edit scratch[..@layout.data_size()]) catch _ {
     return none
   }
 
+  proof decoded_data_is_content(self, slot, scratch[..@layout.data_size()])
   lap: Lap = if scratch[@lap_byte()] & @lap_mask() == 0 { :even } else { :odd }
   scratch[@lap_byte()] &= ~@lap_mask()
   lap
@@ -69,12 +73,17 @@ fn SlotFormat.write(self, entry: [u8], lap: Lap, edit slot: [u8], edit scratch: 
   require slot.size == @size, scratch.size == @size
   proved require @fits(entry)
   claim succeeds
+  claim @content(slot).lap == lap and @content(slot).entry == entry
+  claim @is_safe_to_tear(slot)
 
   scratch[@lap_byte()] = 0
   scratch[..entry.size].copy_from(entry)
   if lap is :odd { scratch[@lap_byte()] |= @lap_mask() }
+  proof entry_is_in_data(self, entry, scratch[..@layout.data_size()])
   @layout.encode_into(scratch[..@layout.data_size()], edit slot[..@layout.record_size()])
   slot[@layout.record_size()..].fill(0xff)
+  proof decoded_data_is_content(self, slot, scratch[..@layout.data_size()])
+  proof whole_slots_are_safe(self, slot)
 }
 
 fn SlotFormat.check_entry(self, entry: [u8]) {
@@ -102,4 +111,46 @@ spec fn SlotFormat.fits(self, entry: [u8]) -> Bool {
   bits_in_last = @entry_bits() % 8
   entry.size == (@entry_bits() + 7) / 8
     and (bits_in_last == 0 or Int(entry[entry.size - 1]) < 1 << bits_in_last)
+}
+
+// What a slot means to the log. It has a lap only if it has a readable entry.
+spec data Content { is_blank: Bool, lap: Lap? = none, entry: List<u8> = [] }
+
+spec fn SlotFormat.content(self, slot: [u8]) -> Content {
+  opaque
+
+  require slot.size == @size
+  claim result.is_blank == every byte in slot { byte == 0xff }
+  claim if result.is_blank { result.lap is none }
+
+  record_size = @layout.record_size()
+  if (every byte in slot[record_size..] { byte == 0xff })
+      and @layout.decode(slot[..record_size]) returns data {
+    return @content_of_data(data)
+  }
+
+  Content { is_blank: every byte in slot { byte == 0xff } }
+}
+
+spec fn SlotFormat.content_of_data(self, data: [u8]) -> Content {
+  require data.size == @layout.data_size()
+
+  last = data[data.size - 1]
+  Content {
+    is_blank: false,
+    lap: if last & @lap_mask() == 0 { Lap.even } else { Lap.odd },
+    entry: data.with_item_at(data.size - 1, last & ~@lap_mask())[..@entry_size()],
+  }
+}
+
+// Whether setting any of the slot's zeros leaves it with no entry. That's what a cut-off write of
+// these bytes leaves, and also a cut-off erase.
+spec fn SlotFormat.is_safe_to_tear(self, slot: [u8]) -> Bool {
+  opaque
+
+  require slot.size == @size
+
+  every torn: List<u8> {
+    if is_unfinished_write(torn, slot) { @content(torn).lap is none }
+  }
 }
