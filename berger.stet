@@ -10,7 +10,7 @@
 pub module
 
 part planner, rules, proofs/tears, proofs/writes
-part log/log, log/slots, log/proofs/slots
+part log/log, log/ring, log/slots, log/proofs/ring, log/proofs/slots
 
 import ./codes/balanced
 import ./codes/bits

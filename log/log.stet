@@ -87,12 +87,16 @@ pub fn CircularLog.memory_size(self) -> Size { @sectors * @sector_size() }
 // Returns the log's entries, oldest first.
 pub fn CircularLog.entries(self, memory: [u8]) -> List<List<u8>> fails WrongSize {
   claim fails == (memory.size != @memory_size())
+  claim if succeeds { result == @ring(memory).entries() }
   claim never panics
   claim terminates
 
   check_size(memory, @memory_size())
   var scratch = List.filled(@slot_size(), u8(0))
   latest = @find_latest(memory, edit scratch) else return []
+
+  proof unfold @ring(memory).entries()
+  proof sector_is_in_ring(@ring(memory), latest.slot)
 
   // Once a sector is full, the next may be half erased at any time, so it's left out.
   sector = latest.slot / @slots_per_sector
@@ -108,6 +112,7 @@ pub fn CircularLog.entries(self, memory: [u8]) -> List<List<u8>> fails WrongSize
 // Returns the latest entry, or none if the log has no entries.
 pub fn CircularLog.latest(self, memory: [u8]) -> List<u8>? fails WrongSize {
   claim fails == (memory.size != @memory_size())
+  claim if succeeds { result == @ring(memory).latest_entry() }
   claim never panics
   claim terminates
 
@@ -124,6 +129,10 @@ pub fn CircularLog.latest_into(self, memory: [u8], edit entry: [u8], edit scratc
     == (memory.size == @memory_size()
       and entry.size == @entry_size()
       and scratch.size == @slot_size())
+  claim if succeeds {
+    @ring(memory).latest_entry() == if result { entry } else { none }
+  }
+
   claim if fails or not result { entry == old entry }
   claim never panics
   claim terminates
@@ -143,6 +152,10 @@ pub fn CircularLog.latest_into(self, memory: [u8], edit entry: [u8], edit scratc
 pub fn CircularLog.append(self, memory: [u8], entry: [u8]) -> AppendSteps
     fails WrongSize | DataTooWide {
   claim succeeds == (memory.size == @memory_size() and @format.fits(entry))
+  claim if succeeds {
+    @are_steps_for(memory, entry, result.erase_sector, result.offset, result.bytes)
+  }
+
   claim never panics
   claim terminates
 
@@ -163,6 +176,10 @@ pub fn CircularLog.append_into(
 ) -> Placement fails WrongSize | DataTooWide {
   spec has_buffers = (old bytes).size == @slot_size() and (old scratch).size == @slot_size()
   claim succeeds == (memory.size == @memory_size() and @format.fits(entry) and has_buffers)
+  claim if succeeds {
+    @are_steps_for(memory, entry, result.erase_sector, result.offset, bytes)
+  }
+
   claim if fails { bytes == old bytes }
   claim never panics
   claim terminates
@@ -181,21 +198,45 @@ pub fn CircularLog.append_into(
 // Finds the last entry before the lap changes.
 fn CircularLog.find_latest(self, memory: [u8], edit scratch: [u8]) -> Position? {
   require memory.size == @memory_size(), scratch.size == @slot_size()
-  claim if result is some(found) { found.slot < @slot_count() }
+
+  spec ring = @ring(memory)
+  claim result?.slot == ring.latest()
+  claim if result is some(found) {
+    found.slot < @slot_count() and found.lap == ring.slots[found.slot].lap
+  }
 
   var latest: Position? = none
   for slot in 0..@slot_count() {
+    invariant if latest is some(found) {
+      found.slot < slot and found.lap == ring.slots[found.slot].lap
+    }
+
+    invariant every passed in 0..slot {
+      ring.slots[passed].lap is none
+        or (latest is some(found) and passed <= found.slot and ring.slots[passed].lap == found.lap)
+    }
+
     lap = @format.read(@slot(memory, slot), edit scratch) else continue
-    if latest is some(earlier) and earlier.lap != lap { break }
+    if latest is some(earlier) and earlier.lap != lap {
+      proof latest_is_before_change(ring, earlier.slot, slot)
+      return earlier
+    }
+
     latest = Position { slot, lap }
   }
 
+  proof if latest is some(found) { latest_is_before_change(ring, found.slot, @slot_count()) }
   latest
 }
 
 fn CircularLog.entries_between(self, memory: [u8], start: Size, end: Size) -> List<List<u8>> {
+  require memory.size == @memory_size(), end <= @slot_count()
+  claim result == entries_in(@ring(memory).slots, start, end)
+
   var entries = List<List<u8>>(), scratch = List.filled(@slot_size(), u8(0))
   for slot in start..end {
+    invariant entries == entries_in(@ring(memory).slots, start, slot)
+
     if @format.read(@slot(memory, slot), edit scratch) is not none {
       entries.push(copy scratch[..@entry_size()])
     }
@@ -207,7 +248,16 @@ fn CircularLog.entries_between(self, memory: [u8], start: Size, end: Size) -> Li
 // Where the next entry goes. That's the start of a sector unless the latest entry's has a slot
 // left.
 fn CircularLog.next_position(self, memory: [u8], latest: Position?) -> Position {
+  spec ring = @ring(memory)
+
+  require memory.size == @memory_size()
+  proved require latest?.slot == ring.latest()
+  proved require if latest is some(found) { found.lap == ring.slots[found.slot].lap }
+
+  claim result.slot == ring.next_slot() and result.lap == ring.next_lap()
+
   some(last) = latest else return Position { slot: 0, lap: :even }
+  proof sector_is_in_ring(ring, last.slot)
   slot = @end_of_used(memory, last.slot / @slots_per_sector)
   if slot < @slot_count() {
     Position { slot, lap: last.lap }
@@ -218,6 +268,11 @@ fn CircularLog.next_position(self, memory: [u8], latest: Position?) -> Position 
 
 // A sector has to be all blank before its first slot is written.
 fn CircularLog.sector_to_erase(self, memory: [u8], slot: Size) -> Size? {
+  require memory.size == @memory_size(), slot < @slot_count()
+  claim (result is not none) == @ring(memory).needs_erase(slot)
+  claim if result is some(sector) { sector < @sectors and @first_slot(sector) == slot }
+
+  proof sector_is_in_ring(@ring(memory), slot)
   sector = slot / @slots_per_sector
   if slot == @first_slot(sector) and @end_of_used(memory, sector) > slot { sector } else { none }
 }
@@ -225,9 +280,12 @@ fn CircularLog.sector_to_erase(self, memory: [u8], slot: Size) -> Size? {
 // Returns the slot after the sector's last used one, or its first slot if it's all blank.
 fn CircularLog.end_of_used(self, memory: [u8], sector: Size) -> Size {
   require memory.size == @memory_size(), sector < @sectors
-  claim @first_slot(sector) <= result <= @first_slot(sector) + @slots_per_sector
+  claim result
+    == @ring(memory).end_of_used(@first_slot(sector), @first_slot(sector) + @slots_per_sector)
 
   for slot in reverse @first_slot(sector)..@first_slot(sector + 1) {
+    invariant every passed in slot..@first_slot(sector + 1) { @ring(memory).slots[passed].is_blank }
+
     if not is_blank(@slot(memory, slot)) { return slot + 1 }
   }
 
@@ -240,7 +298,8 @@ fn CircularLog.slot_count(self) -> Size { @first_slot(@sectors) }
 
 fn CircularLog.slot(self, memory: [u8], slot: Size) -> [u8] {
   require memory.size == @memory_size(), slot < @slot_count()
-  claim result.size == @slot_size()
+  claim result.size == @slot_size() and @format.content(result) == @ring(memory).slots[slot]
 
+  proof slot_is_in_ring(self, memory, slot)
   memory[slot * @slot_size()..slot * @slot_size() + @slot_size()]
 }

@@ -1,0 +1,140 @@
+// What a log's memory means, slot by slot. The code is proved to follow this, and the promises are
+// proved of it. Nothing here is compiled.
+
+part of berger
+
+spec type Ring { slots: List<Content>, slots_per_sector: Int, sectors: Int }
+  claim @slots_per_sector >= 1 and @sectors >= 2 and @slots.size == @sectors * @slots_per_sector
+  claim every slot in @slots { slot.lap is none or not slot.is_blank }
+
+spec fn CircularLog.ring(self, memory: [u8]) -> Ring {
+  opaque
+
+  require memory.size == @memory_size()
+  claim result.slots_per_sector == @slots_per_sector and result.sectors == @sectors
+  claim result.slots.size == @slot_count()
+
+  slots = range_list(0, @slot_count()).map(slot => @content_at(memory, slot))
+  Ring { slots, slots_per_sector: @slots_per_sector, sectors: @sectors }
+}
+
+spec fn CircularLog.are_steps_for(
+  self,
+  memory: [u8],
+  entry: [u8],
+  erase_sector: Size?,
+  offset: Size,
+  bytes: [u8],
+) -> Bool {
+  require memory.size == @memory_size()
+
+  ring = @ring(memory)
+  slot = ring.next_slot()
+  offset == slot * @slot_size()
+    and (erase_sector is not none) == ring.needs_erase(slot)
+    and (if erase_sector is some(sector) { sector * @slots_per_sector == slot } else { true })
+    and bytes.size == @slot_size()
+    and @format.content(bytes).lap == ring.next_lap()
+    and @format.content(bytes).entry == entry
+    and @format.is_safe_to_tear(bytes)
+}
+
+spec fn CircularLog.content_at(self, memory: [u8], slot: Int) -> Content {
+  @format.content(@bytes_at(memory, slot))
+}
+
+spec fn CircularLog.bytes_at(self, memory: [u8], slot: Int) -> [u8] {
+  opaque
+
+  claim result.size == @slot_size()
+
+  start = slot * @slot_size()
+  is_inside = 0 <= start and start + @slot_size() <= memory.size
+  if is_inside { memory[start..start + @slot_size()] } else { repeated_byte(0xff, @slot_size()) }
+}
+
+// The first slot of the sector that this slot is in.
+spec fn sector_start(slot: Int, slots_per_sector: Int) -> Int {
+  opaque
+
+  require slots_per_sector >= 1
+
+  slot / slots_per_sector * slots_per_sector
+}
+
+// The slot after the last one of the sector that this slot is in.
+spec fn Ring.sector_end(self, slot: Int) -> Int {
+  sector_start(slot, @slots_per_sector) + @slots_per_sector
+}
+
+// The slot of the last entry before the lap changes.
+spec fn Ring.latest(self) -> Int? {
+  opaque
+
+  claim (result is none) == every slot in @slots { slot.lap is none }
+  claim if result is some(latest) { 0 <= latest < @slots.size and @slots[latest].lap is not none }
+
+  first = @slots.find_where(slot => slot.lap is not none) else return none
+  change = @slots.find_where(slot => slot.lap is not none and slot.lap != @slots[first].lap)
+  @slots[..change else @slots.size].find_last_where(slot => slot.lap is not none)
+}
+
+spec fn Ring.latest_entry(self) -> List<u8>? { @slots[try @latest()].entry }
+
+// The slot after the last used one in a range, or its start if it's all blank.
+spec fn Ring.end_of_used(self, start: Int, end: Int) -> Int {
+  opaque
+
+  require 0 <= start <= end <= @slots.size
+  claim start <= result <= end and (result == start or not @slots[result - 1].is_blank)
+  claim every slot in result..end { @slots[slot].is_blank }
+  decreases end
+
+  if start == end or not @slots[end - 1].is_blank { end } else { @end_of_used(start, end - 1) }
+}
+
+// The slot after the last used one in the latest entry's sector.
+spec fn Ring.after_used(self, latest: Int) -> Int {
+  require 0 <= latest < @slots.size
+
+  @end_of_used(latest + 1, max(latest + 1, min(@sector_end(latest), @slots.size)))
+}
+
+spec fn Ring.next_slot(self) -> Int {
+  latest = @latest() else return 0
+  if @after_used(latest) < @slots.size { @after_used(latest) } else { 0 }
+}
+
+spec fn Ring.next_lap(self) -> Lap? {
+  latest = @latest() else return Lap.even
+  lap = try @slots[latest].lap
+  if @after_used(latest) < @slots.size { lap } else { lap.next() }
+}
+
+// Whether the slot starts a sector that isn't all blank.
+spec fn Ring.needs_erase(self, slot: Int) -> Bool {
+  0 <= slot <= @slots.size - @slots_per_sector
+    and slot == sector_start(slot, @slots_per_sector)
+    and @end_of_used(slot, slot + @slots_per_sector) > slot
+}
+
+spec fn Ring.entries(self) -> [List<u8>] {
+  opaque
+
+  latest = @latest() else return []
+  end = @sector_end(latest)
+  oldest = if @after_used(latest) == end { end + @slots_per_sector } else { end }
+  entries_in(@slots, oldest, @slots.size)
+    + entries_in(@slots, max(oldest - @slots.size, 0), latest + 1)
+}
+
+spec fn entries_in(slots: [Content], start: Int, end: Int) -> [List<u8>] {
+  decreases max(end, 0)
+
+  if not (0 <= start < end <= slots.size) { return [] }
+  entries_in(slots, start, end - 1) + slots[end - 1].entries()
+}
+
+spec fn Content.entries(self) -> [List<u8>] {
+  if @lap is none { [] } else { [@entry] }
+}
