@@ -10,7 +10,8 @@
 pub module
 
 part planner, rules, proofs/tears, proofs/writes
-part log/log, log/ring, log/slots, log/proofs/ring, log/proofs/slots
+part log/log, log/ring, log/rules, log/slots
+part log/proofs/ring, log/proofs/slots, log/proofs/steps
 
 import ./codes/balanced
 import ./codes/bits

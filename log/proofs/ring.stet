@@ -45,3 +45,63 @@ proof fn latest_is_before_change(ring: Ring, latest: Int, change: Int) {
 
   unfold ring.latest()
 }
+
+proof fn sectors_follow_on(length: Int, slot: Int, other: Int) {
+  require length >= 1, slot >= 0
+
+  spec start = sector_start(slot, length)
+  claim sector_start(0, length) == 0 and sector_start(start + length, length) == start + length
+  claim if start <= other < start + length { sector_start(other, length) == start }
+
+  unfold sector_start(0, length)
+  unfold sector_start(slot, length)
+  unfold sector_start(other, length)
+  unfold sector_start(start + length, length)
+  index_splits(slot / length + 1, 0, length)
+  if start <= other < start + length { index_splits(slot / length, other - start, length) }
+}
+
+// Whether the next append erases this slot.
+spec fn Ring.erases(self, slot: Int) -> Bool {
+  @needs_erase(@next_slot()) and @next_slot() <= slot < @next_slot() + @slots_per_sector
+}
+
+// The next slot is in the latest entry's sector, or starts the one after it once that's full.
+proof fn next_slot_follows_latest(ring: Ring) {
+  spec next = ring.next_slot()
+  spec start = sector_start(next, ring.slots_per_sector)
+  claim 0 <= start <= next < ring.sector_end(next) <= ring.slots.size
+  claim if ring.latest() is some(latest) {
+    if ring.after_used(latest) == ring.sector_end(latest) {
+      next == start
+    } else {
+      next > start and ring.sector_end(next) == ring.sector_end(latest)
+    }
+  } else {
+    next == start
+  }
+
+  if ring.latest() is some(latest) {
+    sector_is_in_ring(ring, latest)
+    sectors_follow_on(ring.slots_per_sector, latest, next)
+  }
+
+  sectors_follow_on(ring.slots_per_sector, 0, 0)
+  sector_is_in_ring(ring, next)
+}
+
+proof fn next_slot_has_room(ring: Ring) {
+  spec next = ring.next_slot()
+  claim 0 <= next < ring.sector_end(next) <= ring.slots.size
+  claim every slot in next..ring.sector_end(next) { ring.erases(slot) or ring.slots[slot].is_blank }
+
+  next_slot_follows_latest(ring)
+  if ring.latest() is some(latest) { sector_is_in_ring(ring, latest) }
+}
+
+proof fn entries_end_with_latest(ring: Ring) {
+  claim ring.entries().last() == ring.latest_entry()
+
+  unfold ring.entries()
+  if ring.latest() is some(latest) { sector_is_in_ring(ring, latest) }
+}
