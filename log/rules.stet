@@ -12,6 +12,98 @@ pub spec fn CircularLog.erased(self, memory: [u8], steps: AppendSteps) -> [u8] {
     .map(at => if start <= at < start + @sector_size() { u8(0xff) } else { memory[at] })
 }
 
+// The memory once the write has finished too. A write can only clear bits.
+pub spec fn CircularLog.written(self, memory: [u8], steps: AppendSteps) -> [u8] {
+  claim result.size == memory.size
+
+  erased = @erased(memory, steps)
+  range_list(0, memory.size).map(at => erased[at] & (steps.bytes.get(at - steps.offset) else 0xff))
+}
+
+// Whether taking the steps could leave `after`. If they didn't finish, then the erase set any of
+// its bits, or else it finished and the write cleared any of its bits but not all.
+pub spec fn CircularLog.could_leave(
+  self,
+  before: [u8],
+  steps: AppendSteps,
+  is_finished: Bool,
+  after: [u8],
+) -> Bool {
+  written = @written(before, steps)
+  if is_finished { return after == written }
+
+  bits.covers(@erased(before, steps), after)
+    and (bits.covers(after, before) or is_unfinished_write(after, written))
+}
+
+// One try at an append, with the memory as the dock found it.
+pub spec data Visit { found: List<u8>, entry: List<u8>, is_finished: Bool }
+  where found.size <= Size.max_items() and entry.size <= Size.max_items()
+
+// Whether the memory began all blank, and only these visits have changed it.
+pub spec fn CircularLog.is_history(self, visits: [Visit], memory: [u8]) -> Bool {
+  claim if result { memory.size == @memory_size() }
+
+  visit = visits.last()
+    else return memory.size == @memory_size() and every byte in memory { byte == 0xff }
+
+  @is_history(visits[..visits.size - 1], visit.found)
+    and @append(visit.found, visit.entry) returns steps
+    and @could_leave(visit.found, steps, visit.is_finished, memory)
+}
+
+// The entries that were completely written, oldest first.
+pub spec fn finished_entries(visits: [Visit]) -> [List<u8>] {
+  visit = visits.last() else return []
+  earlier = finished_entries(visits[..visits.size - 1])
+  if visit.is_finished { earlier + [visit.entry] } else { earlier }
+}
+
+// Whether `newer` is `older` without some of its first items, or all of it.
+pub spec fn is_end_of(newer: [List<u8>], older: [List<u8>]) -> Bool {
+  newer.size <= older.size and older[older.size - newer.size..] == newer
+}
+
+pub proof fn the_latest_entry_survives_any_pulls(log: CircularLog, visits: [Visit], memory: [u8]) {
+  require log.is_history(visits, memory)
+  claim log.latest(memory) == finished_entries(visits).last()
+
+  history_is_kept(log, visits, memory)
+  entries_end_with_latest(log.ring(memory))
+}
+
+pub proof fn entries_are_an_unbroken_run(log: CircularLog, visits: [Visit], memory: [u8]) {
+  require log.is_history(visits, memory)
+  claim if log.entries(memory) returns entries { is_end_of(entries, finished_entries(visits)) }
+
+  history_is_kept(log, visits, memory)
+}
+
+// The rules above would let a log keep only its latest entry.
+pub proof fn only_filling_a_sector_drops_entries(
+  log: CircularLog,
+  visits: [Visit],
+  visit: Visit,
+  steps: AppendSteps,
+  after: [u8],
+) {
+  require log.is_history(visits, visit.found), log.append(visit.found, visit.entry) returns steps
+  require log.could_leave(visit.found, steps, visit.is_finished, after)
+  require (steps.offset + log.slot_size()) % log.sector_size() != 0
+  claim if log.entries(visit.found) returns earlier and log.entries(after) returns entries {
+    entries == earlier + finished_entries([visit])
+  }
+
+  history_is_kept(log, visits, visit.found)
+  append_keeps_the_log(log, visit.found, visit.entry, steps, visit.is_finished, after)
+  last_slot_ends_its_sector(
+    log.ring(visit.found),
+    log.ring(visit.found).next_slot(),
+    log.slot_size(),
+  )
+  next_slot_has_room(log.ring(visit.found))
+}
+
 // This holds whatever is in the memory, and whoever wrote it.
 pub proof fn writes_go_to_a_blank_slot(log: CircularLog, memory: [u8], entry: [u8]) {
   claim if log.append(memory, entry) returns steps {

@@ -61,6 +61,18 @@ proof fn sectors_follow_on(length: Int, slot: Int, other: Int) {
   if start <= other < start + length { index_splits(slot / length, other - start, length) }
 }
 
+proof fn last_slot_ends_its_sector(ring: Ring, slot: Int, slot_size: Int) {
+  require slot >= 0, slot_size >= 1
+
+  spec length = ring.slots_per_sector
+  claim if slot + 1 == ring.sector_end(slot) {
+    (slot * slot_size + slot_size) % (length * slot_size) == 0
+  }
+
+  unfold sector_start(slot, length)
+  index_splits(slot / length + 1, 0, length * slot_size)
+}
+
 // Whether the next append erases this slot.
 spec fn Ring.erases(self, slot: Int) -> Bool {
   @needs_erase(@next_slot()) and @next_slot() <= slot < @next_slot() + @slots_per_sector

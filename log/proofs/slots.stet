@@ -48,3 +48,33 @@ proof fn entry_is_in_data(format: SlotFormat, entry: [u8], data: [u8]) {
 
   claim format.content_of_data(data).entry == entry
 }
+
+proof fn blank_slots_are_safe(format: SlotFormat, slot: [u8]) {
+  require slot.size == format.size, format.content(slot).is_blank
+  claim format.is_safe_to_tear(slot)
+
+  unfold format.is_safe_to_tear(slot)
+}
+
+// However often a slot is torn, it never gets an entry back.
+proof fn torn_slots_stay_safe(format: SlotFormat, slot: [u8], torn: [u8]) {
+  require slot.size == format.size, format.is_safe_to_tear(slot), bits.covers(torn, slot)
+  claim format.is_safe_to_tear(torn)
+  claim torn == slot or format.content(torn).lap is none
+
+  unfold format.is_safe_to_tear(slot)
+  unfold format.is_safe_to_tear(torn)
+  prove every again: List<u8> {
+    if is_unfinished_write(again, torn) { is_unfinished_write(again, slot) }
+  } by {
+    tears_add_up(slot, torn, again)
+  }
+}
+
+proof fn tears_add_up(slot: [u8], torn: [u8], again: [u8]) {
+  require bits.covers(torn, slot), is_unfinished_write(again, torn)
+  claim is_unfinished_write(again, slot)
+
+  bits.covering_has_more_ones(torn, slot)
+  bits.covering_has_more_ones(again, torn)
+}

@@ -75,3 +75,210 @@ proof fn target_is_blank(log: CircularLog, memory: [u8], entry: [u8], steps: App
   slot_is_in_ring(log, log.erased(memory, steps), slot)
   index_splits(slot, 0, log.slot_size())
 }
+
+// Whether the memory is one that the log could have left.
+spec fn CircularLog.is_sound(self, memory: [u8]) -> Bool {
+  memory.size == @memory_size()
+    and @ring(memory).is_in_order()
+    and every slot in 0..@slot_count() { @format.is_safe_to_tear(@bytes_at(memory, slot)) }
+}
+
+proof fn blank_memory_is_sound(log: CircularLog, memory: [u8]) {
+  require memory.size == log.memory_size(), every byte in memory { byte == 0xff }
+  claim log.is_sound(memory) and log.ring(memory).entries().is_empty()
+
+  prove every slot in 0..log.slot_count() {
+    log.ring(memory).slots[slot].is_blank and log.format.is_safe_to_tear(log.bytes_at(memory, slot))
+  } by {
+    slot_is_in_ring(log, memory, slot)
+    blank_slots_are_safe(log.format, log.bytes_at(memory, slot))
+  }
+
+  unfold log.ring(memory).entries()
+}
+
+proof fn slot_is_between(log: CircularLog, lower: [u8], memory: [u8], upper: [u8], slot: Int) {
+  require memory.size == log.memory_size(), 0 <= slot < log.slot_count()
+  require bits.covers(memory, lower), bits.covers(upper, memory)
+
+  spec bytes = log.bytes_at(memory, slot)
+  claim bits.covers(bytes, log.bytes_at(lower, slot))
+  claim if log.bytes_at(lower, slot) == log.bytes_at(upper, slot) {
+    bytes == log.bytes_at(lower, slot)
+  }
+
+  slot_is_in_ring(log, lower, slot)
+  slot_is_in_ring(log, memory, slot)
+  slot_is_in_ring(log, upper, slot)
+  prove bits.covers(bytes, log.bytes_at(lower, slot))
+  prove bits.covers(log.bytes_at(upper, slot), bytes)
+  bits.covering_has_more_ones(bytes, log.bytes_at(lower, slot))
+  bits.covering_has_more_ones(log.bytes_at(upper, slot), bytes)
+}
+
+// For an erase that was cut off, or that finished.
+proof fn erase_is_harmless(
+  log: CircularLog,
+  before: [u8],
+  entry: [u8],
+  steps: AppendSteps,
+  after: [u8],
+) {
+  require log.is_sound(before), log.gives(before, entry, steps)
+  require bits.covers(after, before), bits.covers(log.erased(before, steps), after)
+
+  spec was = log.ring(before)
+  spec now = log.ring(after)
+  claim log.is_sound(after) and now.entries() == was.entries()
+  claim now.next_slot() == was.next_slot() and now.next_lap() == was.next_lap()
+
+  prove every slot in 0..log.slot_count() {
+    log.format.is_safe_to_tear(log.bytes_at(after, slot))
+      and (now.slots[slot] == was.slots[slot] or (was.erases(slot) and now.slots[slot].lap is none))
+  } by {
+    slot_is_between(log, before, after, log.erased(before, steps), slot)
+    slot_after_erase(log, before, entry, steps, slot)
+    torn_slots_stay_safe(log.format, log.bytes_at(before, slot), log.bytes_at(after, slot))
+    slot_is_in_ring(log, before, slot)
+    slot_is_in_ring(log, after, slot)
+  }
+
+  erase_changes_nothing(was, now)
+}
+
+proof fn slot_after_write(
+  log: CircularLog,
+  memory: [u8],
+  entry: [u8],
+  steps: AppendSteps,
+  slot: Int,
+) {
+  require log.gives(memory, entry, steps), 0 <= slot < log.slot_count()
+
+  spec next = log.ring(memory).next_slot()
+  claim log.bytes_at(log.written(memory, steps), slot)
+    == if slot == next { steps.bytes } else { log.bytes_at(log.erased(memory, steps), slot) }
+
+  target_is_blank(log, memory, entry, steps)
+  slot_is_in_ring(log, log.erased(memory, steps), slot)
+  slot_is_in_ring(log, log.written(memory, steps), slot)
+  slot_is_inside_or_apart(slot, next, 1, log.slot_size())
+}
+
+// For a write that was cut off, or that finished.
+proof fn write_fills_next_slot(
+  log: CircularLog,
+  before: [u8],
+  entry: [u8],
+  steps: AppendSteps,
+  after: [u8],
+) {
+  spec erased = log.erased(before, steps)
+  spec written = log.written(before, steps)
+
+  require log.is_sound(before), log.gives(before, entry, steps)
+  require bits.covers(after, written), bits.covers(erased, after)
+
+  spec next = log.ring(before).next_slot()
+  spec was = log.ring(erased)
+  spec now = log.ring(after)
+  claim was.is_in_order()
+    and was.entries() == log.ring(before).entries()
+    and was.next_slot() == next
+  claim was.is_written_as(now)
+  claim every slot in 0..log.slot_count() { log.format.is_safe_to_tear(log.bytes_at(after, slot)) }
+  claim if after == written {
+    now.slots[next].lap == was.next_lap() and now.slots[next].entry == entry
+  } else {
+    now.slots[next].lap is none
+  }
+
+  erase_is_harmless(log, before, entry, steps, erased)
+  next_slot_has_room(was)
+  prove every slot in next..was.sector_end(next) { was.slots[slot].is_blank } by {
+    room_after_erase(log, before, entry, steps, slot)
+    slot_is_in_ring(log, erased, slot)
+  }
+
+  prove every slot in 0..log.slot_count() {
+    log.format.is_safe_to_tear(log.bytes_at(after, slot))
+      and (slot == next or now.slots[slot] == was.slots[slot])
+  } by {
+    slot_is_between(log, written, after, erased, slot)
+    slot_after_write(log, before, entry, steps, slot)
+    torn_slots_stay_safe(log.format, log.bytes_at(written, slot), log.bytes_at(after, slot))
+    slot_is_in_ring(log, erased, slot)
+    slot_is_in_ring(log, after, slot)
+  }
+
+  slot_is_in_ring(log, after, next)
+  slot_is_in_ring(log, written, next)
+  slot_is_between(log, written, after, erased, next)
+  slot_after_write(log, before, entry, steps, next)
+  torn_slots_stay_safe(log.format, steps.bytes, log.bytes_at(after, next))
+  only_the_slot_can_differ(log, before, steps, after)
+}
+
+proof fn only_the_slot_can_differ(log: CircularLog, before: [u8], steps: AppendSteps, after: [u8]) {
+  spec written = log.written(before, steps)
+  spec end = steps.offset + steps.bytes.size
+
+  require bits.covers(after, written),
+    bits.covers(log.erased(before, steps), after),
+    end <= after.size
+
+  claim if after[steps.offset..end] == written[steps.offset..end] { after == written }
+}
+
+proof fn append_keeps_the_log(
+  log: CircularLog,
+  before: [u8],
+  entry: [u8],
+  steps: AppendSteps,
+  is_finished: Bool,
+  after: [u8],
+) {
+  require log.is_sound(before), log.gives(before, entry, steps)
+  require log.could_leave(before, steps, is_finished, after)
+
+  spec was = log.ring(before)
+  spec now = log.ring(after)
+  spec entries = if is_finished { was.entries() + [entry] } else { was.entries() }
+  claim log.is_sound(after) and is_end_of(now.entries(), entries)
+  claim now.entries().is_empty() == entries.is_empty()
+  claim if was.next_slot() + 1 < was.sector_end(was.next_slot()) { now.entries() == entries }
+
+  erased = log.erased(before, steps)
+  if not is_finished and bits.covers(after, before) {
+    erase_is_harmless(log, before, entry, steps, after)
+  } else {
+    write_fills_next_slot(log, before, entry, steps, after)
+    if is_finished {
+      finished_write_adds_its_entry(log.ring(erased), now)
+    } else {
+      torn_write_adds_nothing(log.ring(erased), now)
+    }
+
+    entries_end_with_latest(log.ring(erased))
+    entries_end_with_latest(now)
+  }
+}
+
+proof fn history_is_kept(log: CircularLog, visits: [Visit], memory: [u8]) {
+  require log.is_history(visits, memory)
+
+  spec entries = log.ring(memory).entries()
+  claim log.is_sound(memory) and is_end_of(entries, finished_entries(visits))
+  claim entries.is_empty() == finished_entries(visits).is_empty()
+
+  decreases visits.size
+
+  if visits.last() is some(visit) {
+    history_is_kept(log, visits[..visits.size - 1], visit.found)
+    if log.append(visit.found, visit.entry) returns steps {
+      append_keeps_the_log(log, visit.found, visit.entry, steps, visit.is_finished, memory)
+    }
+  } else {
+    blank_memory_is_sound(log, memory)
+  }
+}
