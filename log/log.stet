@@ -217,15 +217,11 @@ fn CircularLog.find_latest(self, memory: [u8], edit scratch: [u8]) -> Position? 
     }
 
     lap = @format.read(@slot(memory, slot), edit scratch) else continue
-    if latest is some(earlier) and earlier.lap != lap {
-      proof latest_is_before_change(ring, earlier.slot, slot)
-      return earlier
-    }
+    if latest is some(earlier) and earlier.lap != lap { return earlier }
 
     latest = Position { slot, lap }
   }
 
-  proof if latest is some(found) { latest_is_before_change(ring, found.slot, @slot_count()) }
   latest
 }
 
@@ -235,8 +231,6 @@ fn CircularLog.entries_between(self, memory: [u8], start: Size, end: Size) -> Li
 
   var entries = List<List<u8>>(), scratch = List.filled(@slot_size(), u8(0))
   for slot in start..end {
-    invariant entries == entries_in(@ring(memory).slots, start, slot)
-
     if @format.read(@slot(memory, slot), edit scratch) is not none {
       entries.push(copy scratch[..@entry_size()])
     }
@@ -272,7 +266,6 @@ fn CircularLog.sector_to_erase(self, memory: [u8], slot: Size) -> Size? {
   claim (result is not none) == @ring(memory).needs_erase(slot)
   claim if result is some(sector) { sector < @sectors and @first_slot(sector) == slot }
 
-  proof sector_is_in_ring(@ring(memory), slot)
   sector = slot / @slots_per_sector
   if slot == @first_slot(sector) and @end_of_used(memory, sector) > slot { sector } else { none }
 }
@@ -284,8 +277,6 @@ fn CircularLog.end_of_used(self, memory: [u8], sector: Size) -> Size {
     == @ring(memory).end_of_used(@first_slot(sector), @first_slot(sector) + @slots_per_sector)
 
   for slot in reverse @first_slot(sector)..@first_slot(sector + 1) {
-    invariant every passed in slot..@first_slot(sector + 1) { @ring(memory).slots[passed].is_blank }
-
     if not is_blank(@slot(memory, slot)) { return slot + 1 }
   }
 

@@ -121,6 +121,4 @@ pub proof fn writes_go_to_a_blank_slot(log: CircularLog, memory: [u8], entry: [u
 // So does this.
 pub proof fn the_latest_entry_is_the_last(log: CircularLog, memory: [u8]) {
   claim if log.entries(memory) returns entries { log.latest(memory) == entries.last() }
-
-  if memory.size == log.memory_size() { entries_end_with_latest(log.ring(memory)) }
 }

@@ -56,7 +56,6 @@ fn SlotFormat.read(self, slot: [u8], edit scratch: [u8]) -> Lap? {
   claim result == @content(slot).lap
   claim if result is not none { scratch[..@entry_size()] == @content(slot).entry }
 
-  proof unfold @content(slot)
   if not is_blank(slot[@layout.record_size()..]) { return none }
   @layout.decode_into(slot[..@layout.record_size()], edit scratch[..@layout.data_size()]) catch _ {
     return none

@@ -26,8 +26,6 @@ spec fn Ring.has_shape_of(self, other: Ring) -> Bool {
 proof fn latest_is_where_laps_change(ring: Ring, latest: Int) {
   require ring.laps_change_after(latest)
   claim ring.latest() == latest
-
-  unfold ring.latest()
 }
 
 proof fn same_entries(a: [Content], b: [Content], start: Int, end: Int) {
@@ -67,9 +65,6 @@ proof fn entries_by_latest(ring: Ring, latest: Int, is_full: Bool) {
   require ring.latest() == latest, is_full == not ring.slots[ring.sector_end(latest) - 1].is_blank
   claim ring.entries() == ring.entries_up_to(latest, is_full)
   claim is_full == (ring.after_used(latest) == ring.sector_end(latest))
-
-  sector_is_in_ring(ring, latest)
-  unfold ring.entries()
 }
 
 // The sector that's erased has already left the log, so however far the erase gets, nothing
@@ -94,14 +89,8 @@ proof fn erase_changes_nothing(before: Ring, after: Ring) {
     prove every slot in latest..end { after.slots[slot] == before.slots[slot] }
     latest_is_where_laps_change(after, latest)
     prove after.after_used(latest) == before.after_used(latest)
-    entries_by_latest(before, latest, is_full)
-    entries_by_latest(after, latest, is_full)
     same_entries(before.slots, after.slots, oldest, size)
     same_entries(before.slots, after.slots, max(oldest - size, 0), latest + 1)
-  } else {
-    prove after.latest() is none
-    unfold before.entries()
-    unfold after.entries()
   }
 }
 
@@ -126,7 +115,6 @@ proof fn filling_drops_next_sector(ring: Ring, latest: Int) {
   claim ring.entries_up_to(latest, false)
     == ring.entries_of_next_sector(latest) + ring.entries_up_to(latest, true)
 
-  sector_is_in_ring(ring, latest)
   end = ring.sector_end(latest)
   if end < ring.slots.size {
     entries_split(ring.slots, end, end + ring.slots_per_sector, ring.slots.size)
@@ -154,15 +142,10 @@ proof fn torn_write_adds_nothing(before: Ring, after: Ring) {
     oldest = if is_full { end + before.slots_per_sector } else { end }
     latest_is_where_laps_change(after, latest)
     entries_by_latest(before, latest, was_full)
-    entries_by_latest(after, latest, is_full)
     same_entries(before.slots, after.slots, oldest, size)
     same_entries(before.slots, after.slots, max(oldest - size, 0), latest + 1)
     prove after.entries() == before.entries_up_to(latest, is_full)
     filling_drops_next_sector(before, latest)
-  } else {
-    prove after.latest() is none
-    unfold before.entries()
-    unfold after.entries()
   }
 }
 
@@ -177,23 +160,9 @@ proof fn finished_write_adds_its_entry(before: Ring, after: Ring) {
   claim is_end_of(after.entries(), entries)
   claim if next + 1 < before.sector_end(next) { after.entries() == entries }
 
-  written_slot_is_latest(before, after)
   written_entry_is_last(before, after)
   entries_by_latest(after, next, next + 1 == before.sector_end(next))
   filling_drops_next_sector(after, next)
-}
-
-proof fn written_slot_is_latest(before: Ring, after: Ring) {
-  spec next = before.next_slot()
-
-  require before.is_in_order(), before.is_written_as(after)
-  require after.slots[next].lap == before.next_lap()
-
-  claim after.laps_change_after(next) and after.latest() == next
-
-  next_slot_follows_latest(before)
-  if before.latest() is some(latest) { sector_is_in_ring(before, latest) }
-  latest_is_where_laps_change(after, next)
 }
 
 proof fn written_entry_is_last(before: Ring, after: Ring) {
@@ -205,13 +174,7 @@ proof fn written_entry_is_last(before: Ring, after: Ring) {
 
   size = before.slots.size
   end = before.sector_end(next)
-  next_slot_follows_latest(before)
   same_entries(before.slots, after.slots, end, size)
-  same_entries(before.slots, after.slots, 0, next)
-  prove after.entries_up_to(next, false)
-    == entries_in(before.slots, end, size)
-      + entries_in(before.slots, 0, next)
-      + [after.slots[next].entry]
   entries_go_round_to_next_slot(before)
 }
 
@@ -225,14 +188,10 @@ proof fn entries_go_round_to_next_slot(ring: Ring) {
     == entries_in(ring.slots, ring.sector_end(next), size) + entries_in(ring.slots, 0, next)
 
   next_slot_follows_latest(ring)
-  unfold ring.entries()
   if ring.latest() is some(latest) {
-    sector_is_in_ring(ring, latest)
     end = ring.after_used(latest)
     start = if end == size { ring.slots_per_sector } else { 0 }
     no_entries(ring.slots, latest + 1, end)
     entries_split(ring.slots, start, latest + 1, end)
-  } else {
-    no_entries(ring.slots, ring.sector_end(next), size)
   }
 }

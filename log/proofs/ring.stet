@@ -9,9 +9,6 @@ proof fn slot_is_in_ring(log: CircularLog, memory: [u8], slot: Int) {
   claim 0 <= start and start + log.slot_size() <= memory.size
   claim log.bytes_at(memory, slot) == memory[start..start + log.slot_size()]
   claim log.ring(memory).slots[slot] == log.content_at(memory, slot)
-
-  unfold log.ring(memory)
-  unfold log.bytes_at(memory, slot)
 }
 
 proof fn sector_is_in_ring(ring: Ring, slot: Int) {
@@ -24,41 +21,6 @@ proof fn sector_is_in_ring(ring: Ring, slot: Int) {
   claim 0 <= start <= slot < end and 2 * length <= ring.slots.size
   claim start == 0 or start >= length
   claim end == ring.slots.size or end + length <= ring.slots.size
-
-  unfold sector_start(slot, length)
-}
-
-// For a ring in which the lap first changes at `change`, or doesn't if that's its end.
-proof fn latest_is_before_change(ring: Ring, latest: Int, change: Int) {
-  require 0 <= latest < change <= ring.slots.size
-
-  spec lap = ring.slots[latest].lap
-
-  require lap is not none
-  require every slot in 0..latest { ring.slots[slot].lap is none or ring.slots[slot].lap == lap }
-  require every slot in latest + 1..change { ring.slots[slot].lap is none }
-  require if change < ring.slots.size {
-    ring.slots[change].lap is not none and ring.slots[change].lap != lap
-  }
-
-  claim ring.latest() == latest
-
-  unfold ring.latest()
-}
-
-proof fn sectors_follow_on(length: Int, slot: Int, other: Int) {
-  require length >= 1, slot >= 0
-
-  spec start = sector_start(slot, length)
-  claim sector_start(0, length) == 0 and sector_start(start + length, length) == start + length
-  claim if start <= other < start + length { sector_start(other, length) == start }
-
-  unfold sector_start(0, length)
-  unfold sector_start(slot, length)
-  unfold sector_start(other, length)
-  unfold sector_start(start + length, length)
-  index_splits(slot / length + 1, 0, length)
-  if start <= other < start + length { index_splits(slot / length, other - start, length) }
 }
 
 proof fn last_slot_ends_its_sector(ring: Ring, slot: Int, slot_size: Int) {
@@ -68,9 +30,6 @@ proof fn last_slot_ends_its_sector(ring: Ring, slot: Int, slot_size: Int) {
   claim if slot + 1 == ring.sector_end(slot) {
     (slot * slot_size + slot_size) % (length * slot_size) == 0
   }
-
-  unfold sector_start(slot, length)
-  index_splits(slot / length + 1, 0, length * slot_size)
 }
 
 // Whether the next append erases this slot.
@@ -92,28 +51,12 @@ proof fn next_slot_follows_latest(ring: Ring) {
   } else {
     next == start
   }
-
-  if ring.latest() is some(latest) {
-    sector_is_in_ring(ring, latest)
-    sectors_follow_on(ring.slots_per_sector, latest, next)
-  }
-
-  sectors_follow_on(ring.slots_per_sector, 0, 0)
-  sector_is_in_ring(ring, next)
 }
 
 proof fn next_slot_has_room(ring: Ring) {
   spec next = ring.next_slot()
   claim 0 <= next < ring.sector_end(next) <= ring.slots.size
   claim every slot in next..ring.sector_end(next) { ring.erases(slot) or ring.slots[slot].is_blank }
-
-  next_slot_follows_latest(ring)
-  if ring.latest() is some(latest) { sector_is_in_ring(ring, latest) }
 }
 
-proof fn entries_end_with_latest(ring: Ring) {
-  claim ring.entries().last() == ring.latest_entry()
-
-  unfold ring.entries()
-  if ring.latest() is some(latest) { sector_is_in_ring(ring, latest) }
-}
+proof fn entries_end_with_latest(ring: Ring) { claim ring.entries().last() == ring.latest_entry() }

@@ -12,7 +12,6 @@ proof fn decoded_data_is_content(format: SlotFormat, slot: [u8], data: [u8]) {
 
   claim format.content(slot) == format.content_of_data(data)
 
-  unfold format.content(slot)
   if layout.decode(record) returns decoded { record_holds_one_value(layout, record, data, decoded) }
 }
 
@@ -20,7 +19,6 @@ proof fn whole_slots_are_safe(format: SlotFormat, slot: [u8]) {
   require slot.size == format.size, format.content(slot).lap is not none
   claim format.is_safe_to_tear(slot)
 
-  unfold format.is_safe_to_tear(slot)
   prove every torn: List<u8> {
     if is_unfinished_write(torn, slot) { format.content(torn).lap is none }
   } by {
@@ -34,9 +32,6 @@ proof fn torn_slot_has_no_entry(format: SlotFormat, slot: [u8], torn: [u8]) {
   claim format.content(torn).lap is none
 
   size = format.layout.record_size()
-  unfold format.content(slot)
-  unfold format.content(torn)
-  prove torn[size..] == slot[size..]
   every_tear_is_caught(format.layout, slot[..size], torn[..size])
 }
 
@@ -49,32 +44,9 @@ proof fn entry_is_in_data(format: SlotFormat, entry: [u8], data: [u8]) {
   claim format.content_of_data(data).entry == entry
 }
 
-proof fn blank_slots_are_safe(format: SlotFormat, slot: [u8]) {
-  require slot.size == format.size, format.content(slot).is_blank
-  claim format.is_safe_to_tear(slot)
-
-  unfold format.is_safe_to_tear(slot)
-}
-
 // However often a slot is torn, it never gets an entry back.
 proof fn torn_slots_stay_safe(format: SlotFormat, slot: [u8], torn: [u8]) {
   require slot.size == format.size, format.is_safe_to_tear(slot), bits.covers(torn, slot)
   claim format.is_safe_to_tear(torn)
   claim torn == slot or format.content(torn).lap is none
-
-  unfold format.is_safe_to_tear(slot)
-  unfold format.is_safe_to_tear(torn)
-  prove every again: List<u8> {
-    if is_unfinished_write(again, torn) { is_unfinished_write(again, slot) }
-  } by {
-    tears_add_up(slot, torn, again)
-  }
-}
-
-proof fn tears_add_up(slot: [u8], torn: [u8], again: [u8]) {
-  require bits.covers(torn, slot), is_unfinished_write(again, torn)
-  claim is_unfinished_write(again, slot)
-
-  bits.covering_has_more_ones(torn, slot)
-  bits.covering_has_more_ones(again, torn)
 }

@@ -28,7 +28,6 @@ proof fn slot_after_erase(
   slot_is_in_ring(log, log.erased(memory, steps), slot)
   if steps.erase_sector is some(sector) {
     first = ring.next_slot()
-    prove sector * log.sector_size() == first * log.slot_size()
     slot_is_inside_or_apart(slot, first, log.slots_per_sector, log.slot_size())
   }
 }
@@ -59,7 +58,6 @@ proof fn room_after_erase(
 
   next_slot_has_room(ring)
   slot_after_erase(log, memory, entry, steps, slot)
-  slot_is_in_ring(log, memory, slot)
 }
 
 proof fn target_is_blank(log: CircularLog, memory: [u8], entry: [u8], steps: AppendSteps) {
@@ -70,10 +68,7 @@ proof fn target_is_blank(log: CircularLog, memory: [u8], entry: [u8], steps: App
   claim every at in steps.offset..end { log.erased(memory, steps)[at] == 0xff }
 
   slot = log.ring(memory).next_slot()
-  next_slot_has_room(log.ring(memory))
   room_after_erase(log, memory, entry, steps, slot)
-  slot_is_in_ring(log, log.erased(memory, steps), slot)
-  index_splits(slot, 0, log.slot_size())
 }
 
 // Whether the memory is one that the log could have left.
@@ -89,12 +84,7 @@ proof fn blank_memory_is_sound(log: CircularLog, memory: [u8]) {
 
   prove every slot in 0..log.slot_count() {
     log.ring(memory).slots[slot].is_blank and log.format.is_safe_to_tear(log.bytes_at(memory, slot))
-  } by {
-    slot_is_in_ring(log, memory, slot)
-    blank_slots_are_safe(log.format, log.bytes_at(memory, slot))
   }
-
-  unfold log.ring(memory).entries()
 }
 
 proof fn slot_is_between(log: CircularLog, lower: [u8], memory: [u8], upper: [u8], slot: Int) {
@@ -106,14 +96,6 @@ proof fn slot_is_between(log: CircularLog, lower: [u8], memory: [u8], upper: [u8
   claim if log.bytes_at(lower, slot) == log.bytes_at(upper, slot) {
     bytes == log.bytes_at(lower, slot)
   }
-
-  slot_is_in_ring(log, lower, slot)
-  slot_is_in_ring(log, memory, slot)
-  slot_is_in_ring(log, upper, slot)
-  prove bits.covers(bytes, log.bytes_at(lower, slot))
-  prove bits.covers(log.bytes_at(upper, slot), bytes)
-  bits.covering_has_more_ones(bytes, log.bytes_at(lower, slot))
-  bits.covering_has_more_ones(log.bytes_at(upper, slot), bytes)
 }
 
 // For an erase that was cut off, or that finished.
@@ -136,7 +118,6 @@ proof fn erase_is_harmless(
     log.format.is_safe_to_tear(log.bytes_at(after, slot))
       and (now.slots[slot] == was.slots[slot] or (was.erases(slot) and now.slots[slot].lap is none))
   } by {
-    slot_is_between(log, before, after, log.erased(before, steps), slot)
     slot_after_erase(log, before, entry, steps, slot)
     torn_slots_stay_safe(log.format, log.bytes_at(before, slot), log.bytes_at(after, slot))
     slot_is_in_ring(log, before, slot)
@@ -197,7 +178,6 @@ proof fn write_fills_next_slot(
   next_slot_has_room(was)
   prove every slot in next..was.sector_end(next) { was.slots[slot].is_blank } by {
     room_after_erase(log, before, entry, steps, slot)
-    slot_is_in_ring(log, erased, slot)
   }
 
   prove every slot in 0..log.slot_count() {
@@ -213,7 +193,6 @@ proof fn write_fills_next_slot(
 
   slot_is_in_ring(log, after, next)
   slot_is_in_ring(log, written, next)
-  slot_is_between(log, written, after, erased, next)
   slot_after_write(log, before, entry, steps, next)
   torn_slots_stay_safe(log.format, steps.bytes, log.bytes_at(after, next))
   only_the_slot_can_differ(log, before, steps, after)
