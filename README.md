@@ -1,5 +1,5 @@
 # berger
-Codes that expose a write that was interrupted partway, as when a rider pulls a key fob away too soon. They're for memory that's all ones when it's blank, and where writing only clears bits. The package lays out records, and labels what's read back as blank, whole or torn. You do the reading and writing.
+Codes that expose a write that was interrupted partway, as when a rider pulls a key fob away too soon. They're for memory that's all ones when it's blank, and where writing only clears bits. The package lays out records, and labels what's read back as blank, whole or torn. It also keeps [a circular log](#a-circular-log) of them. You do the reading, erasing and writing.
 
 Add it to a Stet program with `stet add PATH local/berger`, where PATH is this folder.
 
@@ -19,7 +19,7 @@ fn main() {
   Console.print("{layout.check([0xff, 0xff, 0xff, 0xff])}")  // blank
 }
 ```
-demo/main.stet logs rides on a simulated fob. Build it with `stet build demo/main.stet -o tmp/demo`, and run tmp/demo.
+demo/main.stet keeps a log of rides on a simulated fob, through a cut-off write and a cut-off erase. Build it with `stet build demo/main.stet -o tmp/demo`, and run tmp/demo.
 
 ## The codes
 | Layout | Catches | Check bits for 120 bits of data | Data is readable in place |
@@ -57,6 +57,51 @@ Data is little-endian, and any unused high bits of its last byte must be zeros. 
 - The reader uses the writer's layout, which isn't stored in the record.
 - Wrong bits all lean one way. These codes aren't a checksum against noise, or a defense against tampering.
 
+## A circular log
+A `CircularLog` keeps the most recent entries on a fob that may be pulled away during any erase or write. The memory is a row of equal sectors, each a row of equal slots, and an erase sets one sector to ones.
+
+```stet
+import local/berger
+
+fn main() {
+  log = berger.CircularLog.new(entry_bits: 28, slot_size: 4, slots_per_sector: 2, sectors: 3)
+  var fob = List.filled(log.memory_size(), u8(0xff))
+
+  for balance in 1..=7 {
+    steps = log.append(fob, u32(balance).le_bytes())
+
+    // Erase first, and only write once the erase has finished.
+    if steps.erase_sector is some(sector) {
+      fob[sector * log.sector_size()..(sector + 1) * log.sector_size()].fill(0xff)
+    }
+
+    fob[steps.offset..steps.offset + log.slot_size()].copy_from(steps.bytes)
+  }
+
+  Console.print("{log.entries(fob).map(entry => entry.load_le32(0))}")  // [3, 4, 5, 6, 7]
+  if log.latest(fob) is some(entry) { Console.print("{entry.load_le32(0)}") }  // 7
+}
+```
+
+**The log's promises are for memory that began all blank, and that only this log has changed,** always with the same four sizes. Erase all of a fob before its first use.
+
+| A log's call | What it does |
+|-|-|
+| `CircularLog.new(entry_bits, slot_size, slots_per_sector, sectors)` | Refuses fewer than two sectors, or a sector without slots. A slot holds the entry, one bit for the log, and a code that catches every tear. If it's too small, the failure says how many bytes are needed. |
+| `entries(memory)` | Returns the entries, oldest first. |
+| `latest(memory)` | Returns the latest entry, or none. |
+| `append(memory, entry)` | Changes nothing, and returns the steps to take: `erase_sector`, which may be none, and then the `bytes` to write at `offset`. |
+| `latest_into`, `append_into` | Fill a buffer of yours, without using the heap. Each also takes a scratch buffer that's as long as a slot. |
+| `entry_size()`, `slot_size()`, `sector_size()`, `memory_size()` | Give the sizes in bytes. An entry, a buffer or memory of any other size is refused. |
+
+- An entry is little-endian, and any unused high bits of its last byte must be zeros.
+- After a pull, read the memory again and ask for new steps. The write may have finished just before the pull, and then appending the same entry again stores it twice.
+- A torn slot is skipped, and stays used until its sector is erased.
+- As soon as the latest entry's sector has no slot left, the next sector's entries leave the log, though they aren't erased yet. So with two sectors, only one sector's entries may be left, and torn slots make that fewer.
+- Each call may read all of the memory, and takes time in proportion to its size.
+
+The format is at the top of log/slots.stet and log/log.stet.
+
 ## What's proved
 For every code, and records of every size up to the limit of 2^36 data bits:
 - All data that fits is accepted, and its record is labeled whole and reads back the same. So a balanced word always has room for its data, in spite of the coder's rounding.
@@ -73,6 +118,19 @@ For every code, and records of every size up to the limit of 2^36 data bits:
 
 The main claims are in rules.stet. The rest are on the functions in berger.stet and planner.stet.
 
+For a log of any shape, whose memory began all blank, after any number of appends that were finished or cut off at any bits of their erase or write:
+- The latest entry is the last one that was completely written, or none if there wasn't one.
+- The entries are an unbroken run of the most recent ones that were completely written, in order.
+- No entry is dropped unless an append goes to a sector's last slot.
+
+And for a log in any memory at all:
+- An append's bytes go to one slot, which is blank once any erase that it asked for is done.
+- `latest` is the last of `entries`. The calls that fill your buffers give the same entry, the same erase and offset, and bytes that keep the same promises.
+- Setting up is refused only for too few sectors or slots, a slot that's smaller than the planner needs, or more than 2^56 bytes in all. The other calls are refused only for a wrong size, or an entry that's too wide.
+- Every call ends, and never panics, unless memory runs out. `latest_into` and `append_into` never allocate.
+
+The log's main claims are in log/rules.stet. The rest are on the functions in log/log.stet.
+
 To rely on the package not panicking, put `claim never panics` on your function that calls it. A file that says `must not panic` can't be released if it encodes, checks or decodes, because Stet doesn't use a package's claims for that line.
 
 ## What's only tested
@@ -81,8 +139,10 @@ To rely on the package not panicking, put `claim never panics` on your function 
 - A balanced word is as short as one can be, with no exception, up to 10,000 bits.
 - Memory decodes only if it's the very record that `encode` makes from that data. That matters only for damage other than an unfinished write.
 - `encode`, `decode` and `check_all` use memory in proportion to the bytes that they're given, however large the layout is.
+- A log picks just the slot and the erase that NOTES.md describes, and a full sector drops just the next one's entries. The code is proved to follow log/ring.stet, and a separate model tests that those are the right rules.
+- A slot's exact bytes, and which failure a log's refused call gives.
 
-The scripts in test/ try records of up to 43 million bits, and the example above. slow/largest.sh tries records at the limit.
+The scripts in test/ try records of up to 43 million bits, logs of up to a million slots, and the examples above. slow/largest.sh tries records at the limit.
 
 ## Speed
 These are typical times on a recent Xeon, from bench/main.stet, which `stet build bench/main.stet` builds.
