@@ -1,7 +1,7 @@
 # Notes
 
 ## Open questions
-None.
+Should the support desk see old entries that may have one missing after them? The ticket "Show the oldest entries until they're erased" asks for all of the next sector's readable entries, but that can break rule 8. Append 1 to 6 to three sectors of two slots, and cut off the erase of sector 0 so that it damages 2 and spares 1. The list would be 1, 3, 4, 5, 6. Rule 8 is kept, so it's 3, 4, 5, 6. A torn write of 2 leaves the very same bytes, so it hides 1 too, once the latest entry's sector is full. Showing 1 would take a looser rule 8, or a separate call.
 
 ## Rules that must always hold
 1. With a full count or a balanced word, a partly completed write to a blank record is labeled torn, however many bits it missed.
@@ -16,6 +16,8 @@ For a circular log whose memory began all blank, and that only the log has chang
 7. However often the fob is pulled away, during an erase or a write, the latest entry is the one from before or the new one. After a finished append, it's the new one.
 8. The entries are always an unbroken run of the most recent ones that were completely written, in order, and never one that nobody wrote.
 9. The log never has me write over a slot that isn't blank.
+10. If the fob was never pulled away, the log gives every entry that's still in its memory, oldest first.
+11. No entry leaves the log until its sector is the next to be erased, and the latest entry's sector has no slot left.
 
 ## Other rules
 - The required guarantee is the least that the caller will accept. A plan is a full count whenever one fits, even if less was asked for, and otherwise a balanced word if that fits. Only then is it a modular count, in all of the spare bits.
@@ -31,5 +33,5 @@ For a circular log whose memory began all blank, and that only the log has chang
 - A log needs two sectors, a slot in each, and slots with room for that record. If more than one of those is wrong, the first is reported. A log of more than 2^56 bytes is refused too, since no memory that's passed to it could be that long.
 - A slot is blank only if all of its bytes are ones. One that's neither blank nor a readable entry is skipped, and counts as used.
 - An append goes after the last used slot in the latest entry's sector. If there's no slot left there it starts the next sector, or the first if the log has no entries, and erases it unless it's all blank.
-- As soon as the latest entry's sector has no slot left, the next sector's entries leave the log. No entry is dropped sooner.
+- An entry stays in the log until it's erased, with one exception for rule 8. While the latest entry's sector has no slot left, the next sector only gives the entries that come after its last blank or unreadable slot, whatever damaged that slot.
 - A write counts as finished if it cleared all of its bits, even if the dock never heard so.
