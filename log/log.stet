@@ -84,7 +84,8 @@ pub fn CircularLog.sector_size(self) -> Size { @slots_per_sector * @slot_size() 
 // The number of bytes in all of the sectors.
 pub fn CircularLog.memory_size(self) -> Size { @sectors * @sector_size() }
 
-// Returns the log's entries, oldest first.
+// Returns the log's entries, oldest first. An entry stays until it's erased, unless a cut-off erase
+// could have destroyed a later one.
 pub fn CircularLog.entries(self, memory: [u8]) -> List<List<u8>> fails WrongSize {
   claim fails == (memory.size != @memory_size())
   claim if succeeds { result == @ring(memory).entries() }
@@ -98,13 +99,19 @@ pub fn CircularLog.entries(self, memory: [u8]) -> List<List<u8>> fails WrongSize
   proof unfold @ring(memory).entries()
   proof sector_is_in_ring(@ring(memory), latest.slot)
 
-  // Once a sector is full, the next may be half erased at any time, so it's left out.
   sector = latest.slot / @slots_per_sector
+  next_sector = if sector + 1 < @sectors { sector + 1 } else { 0 }
+
+  // Once a sector is full, the next may be half erased. An entry that the erase damaged looks just
+  // like a torn write, so what's before such a slot is left out, or the history could have a hole.
   is_full = @end_of_used(memory, sector) == @first_slot(sector + 1)
-  oldest = @first_slot(sector + if is_full { 2 } else { 1 })
-  if oldest >= @slot_count() {
-    return @entries_between(memory, oldest - @slot_count(), latest.slot + 1)
+  oldest = if is_full {
+    @after_last_gap(memory, next_sector, edit scratch)
+  } else {
+    @first_slot(next_sector)
   }
+
+  if oldest <= latest.slot { return @entries_between(memory, oldest, latest.slot + 1) }
 
   @entries_between(memory, oldest, @slot_count()) + @entries_between(memory, 0, latest.slot + 1)
 }
@@ -278,6 +285,20 @@ fn CircularLog.end_of_used(self, memory: [u8], sector: Size) -> Size {
 
   for slot in reverse @first_slot(sector)..@first_slot(sector + 1) {
     if not is_blank(@slot(memory, slot)) { return slot + 1 }
+  }
+
+  @first_slot(sector)
+}
+
+// Returns the slot after the sector's last one that has no entry, or its first if they all have
+// one.
+fn CircularLog.after_last_gap(self, memory: [u8], sector: Size, edit scratch: [u8]) -> Size {
+  require memory.size == @memory_size(), sector < @sectors, scratch.size == @slot_size()
+  claim result
+    == @ring(memory).after_last_gap(@first_slot(sector), @first_slot(sector) + @slots_per_sector)
+
+  for slot in reverse @first_slot(sector)..@first_slot(sector + 1) {
+    if @format.read(@slot(memory, slot), edit scratch) is none { return slot + 1 }
   }
 
   @first_slot(sector)

@@ -122,10 +122,45 @@ spec fn Ring.entries(self) -> [List<u8>] {
   opaque
 
   latest = @latest() else return []
-  end = @sector_end(latest)
-  oldest = if @after_used(latest) == end { end + @slots_per_sector } else { end }
-  entries_in(@slots, oldest, @slots.size)
-    + entries_in(@slots, max(oldest - @slots.size, 0), latest + 1)
+  @entries_round(@oldest(latest), latest)
+}
+
+// The first slot of the sector after this slot's.
+spec fn Ring.next_sector(self, slot: Int) -> Int {
+  if @sector_end(slot) < @slots.size { @sector_end(slot) } else { 0 }
+}
+
+// Whether the latest entry's sector has no slot left.
+spec fn Ring.is_full(self, latest: Int) -> Bool {
+  require 0 <= latest < @slots.size
+
+  @after_used(latest) == @sector_end(latest)
+}
+
+// The slot after the last one in a range that has no entry, or its start if they all have one.
+spec fn Ring.after_last_gap(self, start: Int, end: Int) -> Int {
+  opaque
+
+  require 0 <= start <= end <= @slots.size
+  claim start <= result <= end and (result == start or @slots[result - 1].lap is none)
+  claim every slot in result..end { @slots[slot].lap is not none }
+  decreases end
+
+  if start == end or @slots[end - 1].lap is none { end } else { @after_last_gap(start, end - 1) }
+}
+
+// The slot that the entries are listed from.
+spec fn Ring.oldest(self, latest: Int) -> Int {
+  require 0 <= latest < @slots.size
+
+  start = @next_sector(latest)
+  if @is_full(latest) { @after_last_gap(start, start + @slots_per_sector) } else { start }
+}
+
+// The entries from one slot up to and including another, going round the end if need be.
+spec fn Ring.entries_round(self, first: Int, last: Int) -> [List<u8>] {
+  if first <= last { return entries_in(@slots, first, last + 1) }
+  entries_in(@slots, first, @slots.size) + entries_in(@slots, 0, last + 1)
 }
 
 spec fn entries_in(slots: [Content], start: Int, end: Int) -> [List<u8>] {

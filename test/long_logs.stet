@@ -20,11 +20,21 @@ fn first_lap(log: CircularLog, entry_bits: Size) -> List<u8> {
   memory
 }
 
+// The entries should be the numbers from `first`, and up to but not including `end`.
+fn check_entries(name: Str, log: CircularLog, memory: [u8], first: Size, end: Size) {
+  entries = log.entries(memory)
+  if entries.size != end - first { panic("{name}: it has {entries.size} entries") }
+  for at, entry in entries {
+    if entry != entry_for(log, first + at) { panic("{name}: entry {at} is wrong") }
+  }
+}
+
 fn try_log(entry_bits: Size, slot_size: Size, slots_per_sector: Size, sectors: Size) {
   name = "{sectors} sectors of {slots_per_sector} slots of {slot_size} bytes"
   log = CircularLog.new(entry_bits, slot_size, slots_per_sector, sectors)
   var memory = first_lap(log, entry_bits)
   slots = slots_per_sector * sectors
+  check_entries(name, log, memory, 0, slots)
 
   steps = log.append(memory, entry_for(log, slots))
   if steps.erase_sector != 0 or steps.offset != 0 { panic("{name}: the log didn't go round") }
@@ -32,12 +42,7 @@ fn try_log(entry_bits: Size, slot_size: Size, slots_per_sector: Size, sectors: S
   memory[..slot_size].copy_from(steps.bytes)
   if log.latest(memory) != entry_for(log, slots) { panic("{name}: the latest entry is wrong") }
 
-  entries = log.entries(memory)
-  if entries.size != slots - slots_per_sector + 1 { panic("{name}: it has {entries.size} entries") }
-  for at, entry in entries {
-    if entry != entry_for(log, slots_per_sector + at) { panic("{name}: entry {at} is wrong") }
-  }
-
+  check_entries(name, log, memory, slots_per_sector, slots + 1)
   Console.print("{name}: ok")
 }
 

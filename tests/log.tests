@@ -1,7 +1,7 @@
 import berger { CircularLog, DataTooWide, Placement, WrongSize, plan }
 import tasks
 import ./fob { Fob }
-import ./helpers { blank, random_data, to_bits, to_bytes }
+import ./helpers { blank, random_data, to_bits, to_bytes, with_missed, zero_positions }
 
 test "appends fill the slots in order, and then erase the first sector" {
   var fob = Fob.new()
@@ -13,12 +13,14 @@ test "appends fill the slots in order, and then erase the first sector" {
 
   expect fob.entries() == [1, 2, 3, 4, 5]
   expect fob.append(6) == (none, 20)
-  expect fob.latest() == 6 and fob.entries() == [3, 4, 5, 6]
+  expect fob.latest() == 6 and fob.entries() == [1, 2, 3, 4, 5, 6]
   expect fob.append(7) == (0, 0)
   expect fob.latest() == 7 and fob.entries() == [3, 4, 5, 6, 7]
+  expect fob.append(8) == (none, 4)
+  expect fob.entries() == [3, 4, 5, 6, 7, 8]
 }
 
-test "a half-erased sector has already left the log, and is erased again" {
+test "a half-erased sector leaves no hole in the history, and is erased again" {
   var fob = Fob.new()
   fob.append_up_to(6)
   expect fob.steps_for(7).erase_sector == 0
@@ -28,13 +30,57 @@ test "a half-erased sector has already left the log, and is erased again" {
   expect fob.entries() == [3, 4, 5, 6, 8]
 }
 
-test "a torn write that fills a sector drops the next one's entries" {
+test "a half-erased sector keeps the entries after the last one that was damaged" {
+  var fob = Fob.new(slots_per_sector: 4, sectors: 2)
+  fob.append_up_to(8)
+  damaged = each(1..=4)
+  fob.memory[4 * (damaged - 1)..4 * damaged].fill(0xff)
+  expect fob.entries() == [1, 2, 3, 4, 5, 6, 7, 8][damaged..]
+}
+
+test "a torn write hides the entries before it, once it can't be told from a cut-off erase" {
+  var torn = Fob.new(slots_per_sector: 3, sectors: 2)
+  torn.append_up_to(1)
+  _ = torn.append_torn(2)
+  for number in 3..=5 { _ = torn.append(number) }
+  expect torn.entries() == [1, 3, 4, 5]
+  _ = torn.append(6)
+
+  // Here 2 was written, and then the erase set one of its bits. So 1, 3 would be a broken run.
+  var half_erased = Fob.new(slots_per_sector: 3, sectors: 2)
+  half_erased.append_up_to(6)
+  expect half_erased.steps_for(7).erase_sector == 0
+  second = half_erased.memory[4..8]
+  half_erased.memory[4..8].copy_from(with_missed(second, zero_positions(second)[..1]))
+
+  expect torn.memory == half_erased.memory
+  expect torn.entries() == [3, 4, 5, 6]
+}
+
+test "an erased sector's entries are gone, even if the write never happens" {
+  var fob = Fob.new()
+  fob.append_up_to(6)
+  expect fob.steps_for(7).erase_sector == 0
+  fob.memory[..8].fill(0xff)
+  expect fob.entries() == [3, 4, 5, 6]
+  expect fob.append(8) == (none, 0)
+  expect fob.entries() == [3, 4, 5, 6, 8]
+}
+
+test "a torn write that fills a sector drops nothing" {
   var fob = Fob.new()
   fob.append_up_to(5)
   expect fob.append_torn(6) == (none, 20)
-  expect fob.entries() == [3, 4, 5]
+  expect fob.entries() == [1, 2, 3, 4, 5]
   expect fob.append(7) == (0, 0)
   expect fob.entries() == [3, 4, 5, 7]
+}
+
+test "with two sectors, torn writes don't cost the older one's entries" {
+  var fob = Fob.new(slots_per_sector: 4, sectors: 2)
+  fob.append_up_to(5)
+  for offset in [20, 24, 28] { expect fob.append_torn(6) == (none, offset) }
+  expect fob.latest() == 5 and fob.entries() == [1, 2, 3, 4, 5]
 }
 
 test "equal entries are separate entries, even if they're all zeros or all ones" {
@@ -65,15 +111,17 @@ test "a log with no entries starts again at its first slot" {
 test "the log goes round any number of times" {
   var fob = Fob.new()
   fob.append_up_to(1000)
-  expect fob.latest() == 1000 and fob.entries() == [997, 998, 999, 1000]
+  expect fob.latest() == 1000 and fob.entries() == [995, 996, 997, 998, 999, 1000]
   expect fob.append(1001) == (2, 16)
+  expect fob.entries() == [997, 998, 999, 1000, 1001]
 }
 
 test "two sectors of one slot take turns" {
   var fob = Fob.new(slots_per_sector: 1, sectors: 2)
   for number, steps in [(none, 0), (none, 4), (0, 0), (1, 4), (0, 0)] {
     expect fob.append(number + 1) == steps
-    expect fob.latest() == number + 1 and fob.entries() == [number + 1]
+    expect fob.latest() == number + 1
+    expect fob.entries() == if number == 0 { [1].list() } else { [number, number + 1].list() }
   }
 }
 

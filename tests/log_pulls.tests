@@ -18,14 +18,15 @@ data Shape {
 
 type Pull = after_append | during_erase | before_write | during_write
 
-// The model is told what happened, and never reads the memory.
-data ModelSector { used_slots: Size = 0, entries: List<List<u8>> = [] }
+// The model is told what happened, and never reads the memory. A used slot is none if its write was
+// torn, or an erase has reached it.
+data ModelSector { used: List<List<u8>?> = [] }
 data Model { slots: Size, sectors: List<ModelSector>, latest_sector: Size? = none }
 
 // The sector and the slot within it that the next append takes.
 fn Model.next_slot(self) -> (Size, Size) {
   sector = @latest_sector else return (0, 0)
-  used = @sectors[sector].used_slots
+  used = @sectors[sector].used.size
   if used < @slots { (sector, used) } else { ((sector + 1) % @sectors.size, 0) }
 }
 
@@ -33,19 +34,25 @@ fn Model.next_slot(self) -> (Size, Size) {
 fn Model.write(edit self, entry: List<u8>?) {
   (sector, slot) = @next_slot()
   if slot == 0 { @sectors[sector] = ModelSector {} }
-  @sectors[sector].used_slots += 1
-  if entry is some(whole) {
-    @sectors[sector].entries.push(whole)
-    @latest_sector = sector
-  }
+  @sectors[sector].used.push(entry)
+  if entry is not none { @latest_sector = sector }
 }
+
+// Notes that an erase set some of a slot's bits.
+fn Model.damage(edit self, sector: Size, slot: Size) { @sectors[sector].used[slot] = none }
 
 fn Model.entries(self) -> List<List<u8>> {
   latest = @latest_sector else return []
   var entries = List<List<u8>>()
   for ahead in 1..=@sectors.size {
-    if ahead == 1 and @sectors[latest].used_slots == @slots { continue }
-    entries.extend(@sectors[(latest + ahead) % @sectors.size].entries)
+    could_be_half_erased = ahead == 1 and @sectors[latest].used.size == @slots
+    for slot in @sectors[(latest + ahead) % @sectors.size].used {
+      if slot is some(entry) {
+        entries.push(entry)
+      } else if could_be_half_erased {
+        entries.clear()
+      }
+    }
   }
 
   entries
@@ -88,9 +95,12 @@ fn Dock.append(edit self, entry: List<u8>, pull: Pull, edit rng: random.Rng) {
 
   if needs_erase {
     half_erased = with_some_ones(@memory[start..end], edit rng)
-    @memory[start..end].copy_from(
-      if pull is :during_erase { half_erased } else { blank(end - start) }
-    )
+    erased = if pull is :during_erase { half_erased } else { blank(end - start) }
+    for at, byte in erased {
+      if byte != @memory[start + at] { @model.damage(sector, at / @log.slot_size()) }
+    }
+
+    @memory[start..end].copy_from(erased)
   }
 
   if pull is :during_erase | :before_write { return }
@@ -121,6 +131,17 @@ test "the log agrees with its model, however the fob is pulled" (shape: Shape, s
     pull = if rng.below(8) < pulls_in_eight { Pull.all[1 + rng.below(3)] } else { :after_append }
     dock.append(random_data(shape.entry_bits, u32(rng.below(1000))), pull, edit rng)
     dock.expect_promises()
+  }
+}
+
+test "a fob that's never pulled away gives an entry for every slot that isn't blank" (
+  shape: Shape,
+) {
+  var dock = Dock.new(shape), rng = random.new(1)
+  for number in 0..3 * shape.slots * shape.sectors {
+    dock.append(random_data(shape.entry_bits, u32(number)), :after_append, edit rng)
+    used = dock.memory.chunks(dock.log.slot_size()).filter(slot => slot != blank(slot.size)).size
+    expect dock.log.entries(dock.memory) == dock.finished.last_items(used)
   }
 }
 
