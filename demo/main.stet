@@ -53,13 +53,15 @@ fn main() {
   // After a pull, the rider puts the fob back and the dock tries the same ride again.
   visits = [
     (Ride { dock: 412, minutes: 23 }, Pull.afterward),
-    (Ride { dock: 77, minutes: 9 }, Pull.during_write),
     (Ride { dock: 77, minutes: 9 }, Pull.afterward),
     (Ride { dock: 130, minutes: 41 }, Pull.afterward),
     (Ride { dock: 8, minutes: 15 }, Pull.afterward),
     (Ride { dock: 56, minutes: 30 }, Pull.afterward),
+    (Ride { dock: 245, minutes: 18 }, Pull.afterward),
     (Ride { dock: 901, minutes: 12 }, Pull.during_erase),
     (Ride { dock: 901, minutes: 12 }, Pull.afterward),
+    (Ride { dock: 63, minutes: 27 }, Pull.during_write),
+    (Ride { dock: 63, minutes: 27 }, Pull.afterward),
   ]
 
   for (ride, pull) in visits {
