@@ -125,6 +125,31 @@ spec fn Ring.entries(self) -> [List<u8>] {
   @entries_round(@oldest(latest), latest)
 }
 
+// All of the readable entries, starting with the next sector's.
+spec fn Ring.stored_entries(self) -> [List<u8>] {
+  latest = @latest() else return []
+  @entries_round(@next_sector(latest), latest)
+}
+
+// The same, without the next sector's once the latest entry's is full. No erase can have begun on
+// these.
+spec fn Ring.safe_entries(self) -> [List<u8>] {
+  latest = @latest() else return []
+  @entries_round(
+    @next_sector(latest) + if @is_full(latest) { @slots_per_sector } else { 0 },
+    latest,
+  )
+}
+
+// Whether the sector after this slot's has an entry, and then a slot that has none.
+spec fn Ring.has_gap_in_next_sector(self, slot: Int) -> Bool {
+  start = @next_sector(slot)
+  end = start + @slots_per_sector
+  0 <= start and end <= @slots.size and any gap in start..end {
+    @slots[gap].lap is none and any earlier in start..gap { @slots[earlier].lap is not none }
+  }
+}
+
 // The first slot of the sector after this slot's.
 spec fn Ring.next_sector(self, slot: Int) -> Int {
   if @sector_end(slot) < @slots.size { @sector_end(slot) } else { 0 }

@@ -80,7 +80,7 @@ pub proof fn entries_are_an_unbroken_run(log: CircularLog, visits: [Visit], memo
 }
 
 // The rules above would let a log keep only its latest entry.
-pub proof fn only_filling_a_sector_drops_entries(
+pub proof fn appends_drop_only_what_they_must(
   log: CircularLog,
   visits: [Visit],
   visit: Visit,
@@ -89,9 +89,17 @@ pub proof fn only_filling_a_sector_drops_entries(
 ) {
   require log.is_history(visits, visit.found), log.append(visit.found, visit.entry) returns steps
   require log.could_leave(visit.found, steps, visit.is_finished, after)
-  require (steps.offset + log.slot_size()) % log.sector_size() != 0
+
+  spec ring = log.ring(visit.found)
+  spec fills_sector = (steps.offset + log.slot_size()) % log.sector_size() == 0
+  spec could_hide = fills_sector and ring.has_gap_in_next_sector(ring.next_slot())
   claim if log.entries(visit.found) returns earlier and log.entries(after) returns entries {
-    entries == earlier + finished_entries([visit])
+    steps.erase_sector is not none or could_hide or entries == earlier + finished_entries([visit])
+  }
+
+  // An erase only costs its own sector's entries.
+  claim if log.entries(after) returns entries {
+    fills_sector or is_end_of(ring.safe_entries() + finished_entries([visit]), entries)
   }
 
   history_is_kept(log, visits, visit.found)

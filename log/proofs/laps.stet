@@ -54,43 +54,95 @@ proof fn no_entries(slots: [Content], start: Int, end: Int) {
   if start < end { no_entries(slots, start, end - 1) }
 }
 
-// The entries, if the latest is in this slot, with or without those of the next sector.
-spec fn Ring.entries_up_to(self, latest: Int, is_full: Bool) -> [List<u8>] {
-  oldest = @sector_end(latest) + if is_full { @slots_per_sector } else { 0 }
-  entries_in(@slots, oldest, @slots.size)
-    + entries_in(@slots, max(oldest - @slots.size, 0), latest + 1)
+// Starting further into the next sector leaves out just the entries that were passed over.
+proof fn later_start_drops_oldest(ring: Ring, latest: Int, first: Int, later: Int) {
+  require 0 <= latest < ring.slots.size
+  require ring.next_sector(latest)
+    <= first
+    <= later
+    <= ring.next_sector(latest) + ring.slots_per_sector
+  claim ring.entries_round(first, latest)
+    == entries_in(ring.slots, first, later) + ring.entries_round(later, latest)
+
+  sector_is_in_ring(ring, latest)
+  entries_split(
+    ring.slots,
+    first,
+    later,
+    if first <= latest { latest + 1 } else { ring.slots.size },
+  )
 }
 
-proof fn entries_by_latest(ring: Ring, latest: Int, is_full: Bool) {
-  require ring.latest() == latest, is_full == not ring.slots[ring.sector_end(latest) - 1].is_blank
-  claim ring.entries() == ring.entries_up_to(latest, is_full)
-  claim is_full == (ring.after_used(latest) == ring.sector_end(latest))
+proof fn same_entries_round(a: Ring, b: Ring, first: Int, last: Int) {
+  require a.has_shape_of(b), 0 <= first <= a.slots.size, 0 <= last < a.slots.size
+  require every slot in 0..a.slots.size {
+    (if first <= last { slot < first or slot > last } else { last < slot < first })
+      or a.slots[slot].entries() == b.slots[slot].entries()
+  }
+
+  claim a.entries_round(first, last) == b.entries_round(first, last)
+
+  same_entries(a.slots, b.slots, first, if first <= last { last + 1 } else { a.slots.size })
+  if first > last { same_entries(a.slots, b.slots, 0, last + 1) }
 }
 
-// The sector that's erased has already left the log, so however far the erase gets, nothing
-// changes.
-proof fn erase_changes_nothing(before: Ring, after: Ring) {
+proof fn entries_by_latest(ring: Ring, latest: Int) {
+  require ring.latest() == latest
+
+  spec start = ring.next_sector(latest)
+  spec end = start + ring.slots_per_sector
+  claim ring.entries() == ring.entries_round(ring.oldest(latest), latest)
+  claim 0 <= start <= ring.oldest(latest) <= end <= ring.slots.size
+  claim ring.is_full(latest) == not ring.slots[ring.sector_end(latest) - 1].is_blank
+
+  sector_is_in_ring(ring, latest)
+  unfold ring.entries()
+}
+
+proof fn listed_entries_are_stored(ring: Ring, latest: Int) {
+  require ring.latest() == latest
+  claim is_end_of(ring.entries(), ring.stored_entries())
+  claim is_end_of(ring.safe_entries(), ring.entries())
+  claim if not (ring.is_full(latest) and ring.has_gap_in_next_sector(latest)) {
+    ring.entries() == ring.stored_entries()
+  }
+
+  start = ring.next_sector(latest)
+  oldest = ring.oldest(latest)
+  entries_by_latest(ring, latest)
+  later_start_drops_oldest(ring, latest, start, oldest)
+  later_start_drops_oldest(ring, latest, oldest, start + ring.slots_per_sector)
+  if not ring.has_gap_in_next_sector(latest) { no_entries(ring.slots, start, oldest) }
+}
+
+// Whatever an erase damages is a gap, so the log starts after it, and only loses its oldest
+// entries.
+proof fn erase_only_drops_oldest(before: Ring, after: Ring) {
   require before.is_in_order(), after.has_shape_of(before)
   require every slot in 0..before.slots.size {
     after.slots[slot] == before.slots[slot]
       or (before.erases(slot) and after.slots[slot].lap is none)
   }
 
-  claim after.is_in_order() and after.entries() == before.entries()
+  claim after.is_in_order() and after.latest() == before.latest()
+  claim is_end_of(after.entries(), before.entries())
+  claim after.safe_entries() == before.safe_entries()
   claim after.next_slot() == before.next_slot() and after.next_lap() == before.next_lap()
 
   next_slot_follows_latest(before)
   if before.latest() is some(latest) {
-    size = before.slots.size
     end = before.sector_end(latest)
-    is_full = before.after_used(latest) == end
-    oldest = if is_full { end + before.slots_per_sector } else { end }
+    start = before.next_sector(latest)
     sector_is_in_ring(before, latest)
     prove every slot in latest..end { after.slots[slot] == before.slots[slot] }
     latest_is_where_laps_change(after, latest)
     prove after.after_used(latest) == before.after_used(latest)
-    same_entries(before.slots, after.slots, oldest, size)
-    same_entries(before.slots, after.slots, max(oldest - size, 0), latest + 1)
+    entries_by_latest(before, latest)
+    entries_by_latest(after, latest)
+    prove before.oldest(latest) <= after.oldest(latest)
+    same_entries_round(before, after, after.oldest(latest), latest)
+    same_entries_round(before, after, start + before.slots_per_sector, latest)
+    later_start_drops_oldest(before, latest, before.oldest(latest), after.oldest(latest))
   }
 }
 
@@ -104,23 +156,10 @@ spec fn Ring.is_written_as(self, after: Ring) -> Bool {
     and every slot in 0..@slots.size { slot == next or after.slots[slot] == @slots[slot] }
 }
 
-// The entries of the sector after this slot's.
-spec fn Ring.entries_of_next_sector(self, slot: Int) -> [List<u8>] {
-  start = if @sector_end(slot) < @slots.size { @sector_end(slot) } else { 0 }
-  entries_in(@slots, start, start + @slots_per_sector)
-}
-
-proof fn filling_drops_next_sector(ring: Ring, latest: Int) {
-  require 0 <= latest < ring.slots.size
-  claim ring.entries_up_to(latest, false)
-    == ring.entries_of_next_sector(latest) + ring.entries_up_to(latest, true)
-
-  end = ring.sector_end(latest)
-  if end < ring.slots.size {
-    entries_split(ring.slots, end, end + ring.slots_per_sector, ring.slots.size)
-  } else {
-    entries_split(ring.slots, 0, ring.slots_per_sector, latest + 1)
-  }
+// Whether writing the next slot would fill its sector, and so hide entries in the one after it.
+spec fn Ring.write_could_hide_entries(self) -> Bool {
+  next = @next_slot()
+  next + 1 == @sector_end(next) and @has_gap_in_next_sector(next)
 }
 
 proof fn torn_write_adds_nothing(before: Ring, after: Ring) {
@@ -130,22 +169,19 @@ proof fn torn_write_adds_nothing(before: Ring, after: Ring) {
 
   claim after.is_in_order() and after.latest() == before.latest()
   claim is_end_of(after.entries(), before.entries())
-  claim if next + 1 < before.sector_end(next) { after.entries() == before.entries() }
+  claim if not before.write_could_hide_entries() { after.entries() == before.entries() }
 
   next_slot_follows_latest(before)
   if before.latest() is some(latest) {
-    size = before.slots.size
-    end = before.sector_end(latest)
     sector_is_in_ring(before, latest)
-    was_full = not before.slots[end - 1].is_blank
-    is_full = not after.slots[end - 1].is_blank
-    oldest = if is_full { end + before.slots_per_sector } else { end }
     latest_is_where_laps_change(after, latest)
-    entries_by_latest(before, latest, was_full)
-    same_entries(before.slots, after.slots, oldest, size)
-    same_entries(before.slots, after.slots, max(oldest - size, 0), latest + 1)
-    prove after.entries() == before.entries_up_to(latest, is_full)
-    filling_drops_next_sector(before, latest)
+    entries_by_latest(before, latest)
+    entries_by_latest(after, latest)
+    same_entries_round(before, after, before.next_sector(latest), latest)
+    listed_entries_are_stored(before, latest)
+    listed_entries_are_stored(after, latest)
+    prove before.entries() == before.stored_entries()
+    prove after.stored_entries() == before.entries()
   }
 }
 
@@ -158,11 +194,14 @@ proof fn finished_write_adds_its_entry(before: Ring, after: Ring) {
 
   claim after.is_in_order() and after.latest() == next
   claim is_end_of(after.entries(), entries)
-  claim if next + 1 < before.sector_end(next) { after.entries() == entries }
+  claim if not before.write_could_hide_entries() { after.entries() == entries }
 
+  next_slot_follows_latest(before)
   written_entry_is_last(before, after)
-  entries_by_latest(after, next, next + 1 == before.sector_end(next))
-  filling_drops_next_sector(after, next)
+  latest_is_where_laps_change(after, next)
+  sector_is_in_ring(before, next)
+  entries_by_latest(after, next)
+  listed_entries_are_stored(after, next)
 }
 
 proof fn written_entry_is_last(before: Ring, after: Ring) {
@@ -170,20 +209,24 @@ proof fn written_entry_is_last(before: Ring, after: Ring) {
 
   require before.is_in_order(), before.is_written_as(after), after.slots[next].lap is not none
 
-  claim after.entries_up_to(next, false) == before.entries() + [after.slots[next].entry]
+  claim after.entries_round(after.next_sector(next), next)
+    == before.entries() + [after.slots[next].entry]
 
   size = before.slots.size
   end = before.sector_end(next)
   same_entries(before.slots, after.slots, end, size)
+  same_entries(before.slots, after.slots, 0, next)
   entries_go_round_to_next_slot(before)
 }
 
-// The entries run from the end of the next slot's sector, round the ring, to that slot.
+// Once the next slot's sector has room, the entries run from its end, round the ring, to that slot.
 proof fn entries_go_round_to_next_slot(ring: Ring) {
-  require ring.is_in_order()
-
   spec next = ring.next_slot()
   spec size = ring.slots.size
+
+  require ring.is_in_order(), 0 <= next < ring.sector_end(next) <= size
+  require ring.slots[ring.sector_end(next) - 1].is_blank
+
   claim ring.entries()
     == entries_in(ring.slots, ring.sector_end(next), size) + entries_in(ring.slots, 0, next)
 
@@ -191,7 +234,12 @@ proof fn entries_go_round_to_next_slot(ring: Ring) {
   if ring.latest() is some(latest) {
     end = ring.after_used(latest)
     start = if end == size { ring.slots_per_sector } else { 0 }
+    sector_is_in_ring(ring, latest)
+    entries_by_latest(ring, latest)
     no_entries(ring.slots, latest + 1, end)
     entries_split(ring.slots, start, latest + 1, end)
+  } else {
+    no_entries(ring.slots, 0, 0)
+    no_entries(ring.slots, ring.sector_end(next), size)
   }
 }

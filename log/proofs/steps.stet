@@ -111,7 +111,8 @@ proof fn erase_is_harmless(
 
   spec was = log.ring(before)
   spec now = log.ring(after)
-  claim log.is_sound(after) and now.entries() == was.entries()
+  claim log.is_sound(after) and now.latest() == was.latest()
+  claim is_end_of(now.entries(), was.entries()) and now.safe_entries() == was.safe_entries()
   claim now.next_slot() == was.next_slot() and now.next_lap() == was.next_lap()
 
   prove every slot in 0..log.slot_count() {
@@ -124,7 +125,7 @@ proof fn erase_is_harmless(
     slot_is_in_ring(log, after, slot)
   }
 
-  erase_changes_nothing(was, now)
+  erase_only_drops_oldest(was, now)
 }
 
 proof fn slot_after_write(
@@ -163,9 +164,7 @@ proof fn write_fills_next_slot(
   spec next = log.ring(before).next_slot()
   spec was = log.ring(erased)
   spec now = log.ring(after)
-  claim was.is_in_order()
-    and was.entries() == log.ring(before).entries()
-    and was.next_slot() == next
+  claim was.is_in_order() and was.next_slot() == next
   claim was.is_written_as(now)
   claim every slot in 0..log.slot_count() { log.format.is_safe_to_tear(log.bytes_at(after, slot)) }
   claim if after == written {
@@ -225,12 +224,27 @@ proof fn append_keeps_the_log(
   spec entries = if is_finished { was.entries() + [entry] } else { was.entries() }
   claim log.is_sound(after) and is_end_of(now.entries(), entries)
   claim now.entries().is_empty() == entries.is_empty()
-  claim if was.next_slot() + 1 < was.sector_end(was.next_slot()) { now.entries() == entries }
+  claim if steps.erase_sector is none and not was.write_could_hide_entries() {
+    now.entries() == entries
+  }
+
+  claim if was.next_slot() + 1 < was.sector_end(was.next_slot()) {
+    is_end_of(
+      if is_finished { was.safe_entries() + [entry] } else { was.safe_entries() },
+      now.entries(),
+    )
+  }
 
   erased = log.erased(before, steps)
+  entries_end_with_latest(was)
+  entries_end_with_latest(now)
   if not is_finished and bits.covers(after, before) {
     erase_is_harmless(log, before, entry, steps, after)
+    prove if steps.erase_sector is none { after == before }
+    if now.latest() is some(latest) { listed_entries_are_stored(now, latest) }
   } else {
+    erase_is_harmless(log, before, entry, steps, erased)
+    if was.latest() is some(latest) { listed_entries_are_stored(log.ring(erased), latest) }
     write_fills_next_slot(log, before, entry, steps, after)
     if is_finished {
       finished_write_adds_its_entry(log.ring(erased), now)
@@ -239,7 +253,6 @@ proof fn append_keeps_the_log(
     }
 
     entries_end_with_latest(log.ring(erased))
-    entries_end_with_latest(now)
   }
 }
 
