@@ -11,7 +11,7 @@ pub module
 
 part planner, rules, proofs/tears, proofs/writes
 part log/log, log/ring, log/rules, log/slots
-part log/proofs/laps, log/proofs/ring, log/proofs/slots, log/proofs/steps
+part log/proofs/laps, log/proofs/ring, log/proofs/slots, log/proofs/steps, log/proofs/unpulled
 
 import ./codes/balanced
 import ./codes/bits

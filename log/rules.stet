@@ -112,7 +112,36 @@ pub proof fn appends_drop_only_what_they_must(
   next_slot_has_room(log.ring(visit.found))
 }
 
+// They're the most recent ones in order, and there's one for every slot that isn't blank.
+pub proof fn an_unpulled_fob_gives_every_entry(log: CircularLog, visits: [Visit], memory: [u8]) {
+  require log.is_history(visits, memory), every visit in visits { visit.is_finished }
+
+  spec used_slots = log.ring(memory).slots.count(slot => not slot.is_blank)
+  claim if log.entries(memory) returns entries {
+    entries.size == used_slots and is_end_of(entries, finished_entries(visits))
+  }
+
+  history_is_kept(log, visits, memory)
+  unpulled_fob_is_packed(log, visits, memory)
+  packed_ring_lists_every_entry(log.ring(memory))
+}
+
 // This holds whatever is in the memory, and whoever wrote it.
+pub proof fn only_a_gap_in_the_next_sector_hides_entries(log: CircularLog, memory: [u8]) {
+  require memory.size == log.memory_size()
+
+  spec ring = log.ring(memory)
+  spec could_have_hole =
+    ring.latest() is some(latest) and ring.is_full(latest) and ring.has_gap_in_next_sector(latest)
+  claim if log.entries(memory) returns entries {
+    is_end_of(ring.safe_entries(), entries)
+      and (could_have_hole or entries == ring.stored_entries())
+  }
+
+  if ring.latest() is some(latest) { listed_entries_are_stored(ring, latest) }
+}
+
+// So does this.
 pub proof fn writes_go_to_a_blank_slot(log: CircularLog, memory: [u8], entry: [u8]) {
   claim if log.append(memory, entry) returns steps {
     steps.bytes.size == log.slot_size()
@@ -126,7 +155,7 @@ pub proof fn writes_go_to_a_blank_slot(log: CircularLog, memory: [u8], entry: [u
   if log.append(memory, entry) returns steps { target_is_blank(log, memory, entry, steps) }
 }
 
-// So does this.
+// And this.
 pub proof fn the_latest_entry_is_the_last(log: CircularLog, memory: [u8]) {
   claim if log.entries(memory) returns entries { log.latest(memory) == entries.last() }
 }
