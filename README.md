@@ -67,7 +67,7 @@ fn main() {
   log = berger.CircularLog.new(entry_bits: 28, slot_size: 4, slots_per_sector: 2, sectors: 3)
   var fob = List.filled(log.memory_size(), u8(0xff))
 
-  for balance in 1..=7 {
+  for balance in 1..=8 {
     steps = log.append(fob, u32(balance).le_bytes())
 
     // Erase first, and only write once the erase has finished.
@@ -78,8 +78,8 @@ fn main() {
     fob[steps.offset..steps.offset + log.slot_size()].copy_from(steps.bytes)
   }
 
-  Console.print("{log.entries(fob).map(entry => entry.load_le32(0))}")  // [3, 4, 5, 6, 7]
-  if log.latest(fob) is some(entry) { Console.print("{entry.load_le32(0)}") }  // 7
+  Console.print("{log.entries(fob).map(entry => entry.load_le32(0))}")  // [3, 4, 5, 6, 7, 8]
+  if log.latest(fob) is some(entry) { Console.print("{entry.load_le32(0)}") }  // 8
 }
 ```
 
@@ -97,7 +97,8 @@ fn main() {
 - An entry is little-endian, and any unused high bits of its last byte must be zeros.
 - After a pull, read the memory again and ask for new steps. The write may have finished just before the pull, and then appending the same entry again stores it twice.
 - A torn slot is skipped, and stays used until its sector is erased.
-- As soon as the latest entry's sector has no slot left, the next sector's entries leave the log, though they aren't erased yet. So with two sectors, only one sector's entries may be left, and torn slots make that fewer.
+- An entry stays in the log until its sector is erased, so a fob with six slots can show six entries. An erased sector's entries are gone, even if the write that was to follow never happens.
+- There's one exception, so that the history never has a hole. While the latest entry's sector has no slot left, the next may be half erased, and it only gives the entries after its last blank or unreadable slot. If an erase damages 2 and spares 1, neither is listed. A torn write looks just the same, so it hides the entries before it in that sector too.
 - Each call may read all of the memory, and takes time in proportion to its size.
 
 The format is at the top of log/slots.stet and log/log.stet.
@@ -121,9 +122,11 @@ The main claims are in rules.stet. The rest are on the functions in berger.stet 
 For a log of any shape, whose memory began all blank, after any number of appends that were finished or cut off at any bits of their erase or write:
 - The latest entry is the last one that was completely written, or none if there wasn't one.
 - The entries are an unbroken run of the most recent ones that were completely written, in order.
-- No entry is dropped unless an append goes to a sector's last slot.
+- If no append was cut off, there's an entry for every slot that isn't blank.
+- An append that asks for no erase drops nothing, unless it goes to a sector's last slot, and the next sector has an entry and then a blank or unreadable slot.
 
 And for a log in any memory at all:
+- Every readable entry is listed, from the start of the next sector round to the latest entry. Only that sector's can be left out, and only if the latest entry's is full, and one of them has a blank or unreadable slot after it in its sector.
 - An append's bytes go to one slot, which is blank once any erase that it asked for is done.
 - `latest` is the last of `entries`. The calls that fill your buffers give the same entry, the same erase and offset, and bytes that keep the same promises.
 - Setting up is refused only for too few sectors or slots, a slot that's smaller than the planner needs, or more than 2^56 bytes in all. The other calls are refused only for a wrong size, or an entry that's too wide.
@@ -139,7 +142,7 @@ To rely on the package not panicking, put `claim never panics` on your function 
 - A balanced word is as short as one can be, with no exception, up to 10,000 bits.
 - Memory decodes only if it's the very record that `encode` makes from that data. That matters only for damage other than an unfinished write.
 - `encode`, `decode` and `check_all` use memory in proportion to the bytes that they're given, however large the layout is.
-- A log picks just the slot and the erase that NOTES.md describes, and a full sector drops just the next one's entries. The code is proved to follow log/ring.stet, and a separate model tests that those are the right rules.
+- A log picks just the slot and the erase that NOTES.md describes, and a blank or unreadable slot hides just the entries before it. The code is proved to follow log/ring.stet, and a separate model tests that those are the right rules.
 - A slot's exact bytes, and which failure a log's refused call gives.
 
 The scripts in test/ try records of up to 43 million bits, logs of up to a million slots, and the examples above. slow/largest.sh tries records at the limit.

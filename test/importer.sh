@@ -20,4 +20,4 @@ try_example() {
 }
 
 try_example 1 'whole\n123456\ntorn\nblank'
-try_example 2 '[3, 4, 5, 6, 7]\n7'
+try_example 2 '[3, 4, 5, 6, 7, 8]\n8'
