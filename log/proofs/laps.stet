@@ -64,7 +64,6 @@ proof fn later_start_drops_oldest(ring: Ring, latest: Int, first: Int, later: In
   claim ring.entries_round(first, latest)
     == entries_in(ring.slots, first, later) + ring.entries_round(later, latest)
 
-  sector_is_in_ring(ring, latest)
   entries_split(
     ring.slots,
     first,
@@ -81,9 +80,6 @@ proof fn same_entries_round(a: Ring, b: Ring, first: Int, last: Int) {
   }
 
   claim a.entries_round(first, last) == b.entries_round(first, last)
-
-  same_entries(a.slots, b.slots, first, if first <= last { last + 1 } else { a.slots.size })
-  if first > last { same_entries(a.slots, b.slots, 0, last + 1) }
 }
 
 proof fn entries_by_latest(ring: Ring, latest: Int) {
@@ -96,7 +92,6 @@ proof fn entries_by_latest(ring: Ring, latest: Int) {
   claim ring.is_full(latest) == not ring.slots[ring.sector_end(latest) - 1].is_blank
 
   sector_is_in_ring(ring, latest)
-  unfold ring.entries()
 }
 
 proof fn listed_entries_are_stored(ring: Ring, latest: Int) {
@@ -132,16 +127,13 @@ proof fn erase_only_drops_oldest(before: Ring, after: Ring) {
   next_slot_follows_latest(before)
   if before.latest() is some(latest) {
     end = before.sector_end(latest)
-    start = before.next_sector(latest)
     sector_is_in_ring(before, latest)
     prove every slot in latest..end { after.slots[slot] == before.slots[slot] }
     latest_is_where_laps_change(after, latest)
     prove after.after_used(latest) == before.after_used(latest)
     entries_by_latest(before, latest)
     entries_by_latest(after, latest)
-    prove before.oldest(latest) <= after.oldest(latest)
     same_entries_round(before, after, after.oldest(latest), latest)
-    same_entries_round(before, after, start + before.slots_per_sector, latest)
     later_start_drops_oldest(before, latest, before.oldest(latest), after.oldest(latest))
   }
 }
@@ -181,7 +173,6 @@ proof fn torn_write_adds_nothing(before: Ring, after: Ring) {
     listed_entries_are_stored(before, latest)
     listed_entries_are_stored(after, latest)
     prove before.entries() == before.stored_entries()
-    prove after.stored_entries() == before.entries()
   }
 }
 
@@ -196,11 +187,8 @@ proof fn finished_write_adds_its_entry(before: Ring, after: Ring) {
   claim is_end_of(after.entries(), entries)
   claim if not before.write_could_hide_entries() { after.entries() == entries }
 
-  next_slot_follows_latest(before)
   written_entry_is_last(before, after)
   latest_is_where_laps_change(after, next)
-  sector_is_in_ring(before, next)
-  entries_by_latest(after, next)
   listed_entries_are_stored(after, next)
 }
 
@@ -212,9 +200,6 @@ proof fn written_entry_is_last(before: Ring, after: Ring) {
   claim after.entries_round(after.next_sector(next), next)
     == before.entries() + [after.slots[next].entry]
 
-  size = before.slots.size
-  end = before.sector_end(next)
-  same_entries(before.slots, after.slots, end, size)
   same_entries(before.slots, after.slots, 0, next)
   entries_go_round_to_next_slot(before)
 }
@@ -234,12 +219,7 @@ proof fn entries_go_round_to_next_slot(ring: Ring) {
   if ring.latest() is some(latest) {
     end = ring.after_used(latest)
     start = if end == size { ring.slots_per_sector } else { 0 }
-    sector_is_in_ring(ring, latest)
-    entries_by_latest(ring, latest)
     no_entries(ring.slots, latest + 1, end)
     entries_split(ring.slots, start, latest + 1, end)
-  } else {
-    no_entries(ring.slots, 0, 0)
-    no_entries(ring.slots, ring.sector_end(next), size)
   }
 }

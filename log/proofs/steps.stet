@@ -191,7 +191,6 @@ proof fn write_fills_next_slot(
   }
 
   slot_is_in_ring(log, after, next)
-  slot_is_in_ring(log, written, next)
   slot_after_write(log, before, entry, steps, next)
   torn_slots_stay_safe(log.format, steps.bytes, log.bytes_at(after, next))
   only_the_slot_can_differ(log, before, steps, after)
@@ -236,7 +235,6 @@ proof fn append_keeps_the_log(
   }
 
   erased = log.erased(before, steps)
-  entries_end_with_latest(was)
   entries_end_with_latest(now)
   if not is_finished and bits.covers(after, before) {
     erase_is_harmless(log, before, entry, steps, after)
@@ -251,8 +249,6 @@ proof fn append_keeps_the_log(
     } else {
       torn_write_adds_nothing(log.ring(erased), now)
     }
-
-    entries_end_with_latest(log.ring(erased))
   }
 }
 

@@ -30,13 +30,6 @@ proof fn finished_append_stays_packed(before: Ring, after: Ring) {
   }
 
   claim after.is_packed()
-
-  next_slot_follows_latest(before)
-  sector_is_in_ring(before, next)
-  if before.latest() is some(latest) {
-    sector_is_in_ring(before, latest)
-    prove before.after_used(latest) == latest + 1
-  }
 }
 
 proof fn erase_spares_other_sectors(
@@ -74,9 +67,7 @@ proof fn unpulled_fob_is_packed(log: CircularLog, visits: [Visit], memory: [u8])
       finished_append_stays_packed(log.ring(visit.found), log.ring(memory))
     }
   } else {
-    prove every slot in 0..log.slot_count() { log.ring(memory).slots[slot].is_blank } by {
-      slot_is_in_ring(log, memory, slot)
-    }
+    prove every slot in 0..log.slot_count() { log.ring(memory).slots[slot].is_blank }
   }
 }
 
@@ -97,12 +88,8 @@ proof fn packed_ring_lists_every_entry(ring: Ring) {
   if ring.latest() is some(latest) {
     end = ring.sector_end(latest)
     sector_is_in_ring(ring, latest)
-    listed_entries_are_stored(ring, latest)
     no_entries(ring.slots, latest + 1, end)
     entries_split(ring.slots, 0, latest + 1, end)
     entries_split(ring.slots, 0, end, size)
-  } else {
-    no_entries(ring.slots, 0, size)
-    unfold ring.entries()
   }
 }
