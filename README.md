@@ -104,35 +104,39 @@ fn main() {
 The format is at the top of log/slots.stet and log/log.stet.
 
 ## What's proved
-For every code, and records of every size up to the limit of 2^36 data bits:
-- All data that fits is accepted, and its record is labeled whole and reads back the same. So a balanced word always has room for its data, in spite of the coder's rounding.
-- With a full count or a balanced word, a write that missed any bits is labeled torn, or blank if it cleared none. With a modular count, that holds up to the layout's guarantee.
+For records of every code, with 1 to 2^36 bits of data:
+- All data that fits is accepted, and its record is labeled whole and reads back the same.
+- With a full count or a balanced word, a write to blank memory that missed any bits is labeled torn, or blank if it cleared none. With a modular count, that holds up to the layout's guarantee.
 - Memory is labeled blank exactly when it's all ones, and only what's labeled whole is decoded.
 - `check` and `check_all` give the same labels, and `decode` calls a record blank or torn just when they do.
-- A plan's check bits fit in the spare bits, and its record takes no more bytes than the data and the spare bits do. It catches every tear that was asked for. It's a full count whenever the spare bits can hold the number of data bits. Otherwise it's a balanced word if that fits, and a modular count takes all of the spare bits.
+- `check`, `encode_into` and `decode_into` never allocate.
+
+For plans:
+- A plan catches every tear that was asked for. Its check bits fit in the spare bits, and its record takes no more bytes than the data and the spare bits do.
+- It's a full count if that fits, or else a balanced word if that fits, or else a modular count in all of the spare bits.
 - If the spare bits are enough to ask for every tear to be caught, asking for less gets that same layout, and no tear passes as whole.
 - A plan is refused only if no layout that fits promises what was asked for, and `spare_bits_needed` is the fewest bits that aren't refused.
-- A balanced word is as short as one can be, unless a shorter one would have less than 0.1% of its patterns to spare. A plan is never refused if the spare bits allow a word with that margin.
-- A modular count's promise is as large as its check allows, if the data is too long for a full count of that width. The proof finds two counts whose checks would hide a tear of one more bit. Making records with those counts is only tested, up to 18 check bits.
-- Planning, encoding, checking and decoding always end, and never panic, whatever bytes they're given. That assumes that memory doesn't run out.
-- `check`, `encode_into` and `decode_into` never allocate.
+- A balanced word is as short as one can be, unless a shorter one would have less than 0.1% of its patterns to spare.
+- A modular count couldn't promise one more bit, if the data is too long for a full count of that width. That's proved of the counts and their checks. Making a real record with such a tear is only tested, up to 18 check bits.
 
 The main claims are in rules.stet. The rest are on the functions in berger.stet and planner.stet.
 
-For a log of any shape, whose memory began all blank, after any number of appends that were finished or cut off at any bits of their erase or write:
+The log's proofs assume that a cut-off write may miss any of its bits, and that a cut-off erase may set any of its sector's bits but clears none. For a log of any shape, whose memory began all blank and has only been changed by its own appends, however many were cut off:
 - The latest entry is the last one that was completely written, or none if there wasn't one.
-- The entries are an unbroken run of the most recent ones that were completely written, in order.
+- The entries are an unbroken run of the most recent ones that were completely written, in order. After torn writes, that run can be as short as one entry.
+- Every readable entry is listed, with one exception. While the latest entry's sector is full, the next sector's entries can be left out if that sector has a gap, which is an entry and then a blank or unreadable slot.
+- An append that asks for no erase drops nothing, unless it uses a sector's last slot and the next sector has a gap.
 - If no append was cut off, there's an entry for every slot that isn't blank.
-- An append that asks for no erase drops nothing, unless it goes to a sector's last slot, and the next sector has an entry and then a blank or unreadable slot.
 
-And for a log in any memory at all:
-- Every readable entry is listed, from the start of the next sector round to the latest entry. Only that sector's can be left out, and only if the latest entry's is full, and one of them has a blank or unreadable slot after it in its sector.
+In any other memory, the log may list entries that nobody wrote, leave out readable ones, or give an old one as the latest, with no warning. But these hold for any memory at all:
 - An append's bytes go to one slot, which is blank once any erase that it asked for is done.
-- `latest` is the last of `entries`. The calls that fill your buffers give the same entry, the same erase and offset, and bytes that keep the same promises.
+- `latest` is the last of `entries`.
+- `latest_into` and `append_into` never allocate. They give the same entry, erase and offset as `latest` and `append`, and bytes that keep the same promises.
 - Setting up is refused only for too few sectors or slots, a slot that's smaller than the planner needs, or more than 2^56 bytes in all. The other calls are refused only for a wrong size, or an entry that's too wide.
-- Every call ends, and never panics, unless memory runs out. `latest_into` and `append_into` never allocate.
 
 The log's main claims are in log/rules.stet. The rest are on the functions in log/log.stet.
+
+Planning, encoding, checking, decoding and the log's calls always end and never panic, whatever bytes they're given, unless memory runs out. **But a number that's out of range panics where you pass it.** Data has 1 to 2^36 bits, an entry has 0 to 2^36 - 1, and `Layout.modular` takes 1 to 37 check bits, however many are spare. Other sizes and counts go from 0 to 2^56. Test a number from outside with `DataBits.of`, `EntryBits.of`, `CheckBits.of` or `Size.of`.
 
 To rely on the package not panicking, put `claim never panics` on your function that calls it. A file that says `must not panic` can't be released if it encodes, checks or decodes, because Stet doesn't use a package's claims for that line.
 
