@@ -159,3 +159,10 @@ pub proof fn writes_go_to_a_blank_slot(log: CircularLog, memory: [u8], entry: [u
 pub proof fn the_latest_entry_is_the_last(log: CircularLog, memory: [u8]) {
   claim if log.entries(memory) returns entries { log.latest(memory) == entries.last() }
 }
+
+// Whatever the memory held, a dock that's given steps and finishes them has stored its entry.
+pub proof fn a_finished_append_becomes_the_latest(log: CircularLog, memory: [u8], entry: [u8]) {
+  claim if log.append(memory, entry) returns steps {
+    log.latest(log.written(memory, steps)) returns latest and latest == entry
+  }
+}

@@ -162,11 +162,8 @@ test "a small log survives every short series of pulls, from each point in its f
   }
 }
 
-// Other writers void the promises about the history, but not these.
-test "in any memory, the latest entry is the last, and a write goes to blank bytes" (
-  shape: Shape,
-  seed: u32,
-) {
+// Memory whose slots are blank, random bytes, or entries from either lap, in any order.
+fn jumbled_memory(shape: Shape, seed: u32) -> List<u8> {
   log = shape.log()
   var dock = Dock.new(shape), rng = random.new(seed), slots = [blank(log.slot_size())].list()
   for number in 0..2 * shape.slots * shape.sectors {
@@ -178,13 +175,27 @@ test "in any memory, the latest entry is the last, and a write goes to blank byt
 
   var memory = List<u8>()
   while memory.size < log.memory_size() { memory.extend(slots[rng.below(slots.size)]) }
+  memory
+}
+
+// Other writers void the promises about the history, but not these.
+test "in any memory, the latest entry is the last, and a finished append becomes it" (
+  shape: Shape,
+  seed: u32,
+) {
+  log = shape.log()
+  var memory = jumbled_memory(shape, seed)
   entries = log.entries(memory)
   expect log.latest(memory) == entries.last()
 
-  steps = log.append(memory, random_data(shape.entry_bits, seed))
+  entry = random_data(shape.entry_bits, seed)
+  steps = log.append(memory, entry)
   if steps.erase_sector is some(sector) {
     memory[sector * log.sector_size()..(sector + 1) * log.sector_size()].fill(0xff)
   }
 
-  expect memory[steps.offset..steps.offset + log.slot_size()] == slots[0]
+  edit target = memory[steps.offset..steps.offset + log.slot_size()]
+  expect target == blank(target.size)
+  target.copy_from(steps.bytes)
+  expect log.latest(memory) == entry
 }
