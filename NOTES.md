@@ -18,6 +18,11 @@ For a circular log whose memory began all blank, and that only the log has chang
 9. The log never has me write over a slot that isn't blank.
 10. If the fob was never pulled away, the log gives every entry that's still in its memory, oldest first.
 11. No entry leaves the log until its sector is the next to be erased, and the latest entry's sector has no slot left.
+12. The memory is never refused, however often the fob was pulled away.
+
+For a circular log in any memory:
+
+13. If the log accepts the memory, a finished append becomes the latest entry, and the memory is still accepted.
 
 ## Other rules
 - The required guarantee is the least that the caller will accept. A plan is a full count whenever one fits, even if less was asked for, and otherwise a balanced word if that fits. Only then is it a modular count, in all of the spare bits.

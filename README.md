@@ -85,13 +85,17 @@ fn main() {
 
 **The log's promises are for memory that began all blank, and that only this log has changed,** always with the same four sizes. Erase all of a fob before its first use.
 
+Where the log can tell that it didn't write the memory, listing the entries, getting the latest and appending all fail with `ForeignMemory`. That's when the log's own bit changes more than once among the readable entries, taken in slot order, or differs between two entries of one sector. A wrong size, or an entry that's too wide, is reported first.
+
+**A fob that's accepted may still never have been erased.** Some foreign memory looks just like a log, and lists entries that nobody wrote. In the log above, `55 aa` twelve times lists 92618761 six times.
+
 | A log's call | What it does |
 |-|-|
 | `CircularLog.new(entry_bits, slot_size, slots_per_sector, sectors)` | Refuses fewer than two sectors, or a sector without slots. A slot holds the entry, one bit for the log, and a code that catches every tear. If it's too small, the failure says how many bytes are needed. |
 | `entries(memory)` | Returns the entries, oldest first. |
 | `latest(memory)` | Returns the latest entry, or none. |
 | `append(memory, entry)` | Changes nothing, and returns the steps to take: `erase_sector`, which may be none, and then the `bytes` to write at `offset`. |
-| `latest_into`, `append_into` | Fill a buffer of yours, without using the heap. Each also takes a scratch buffer that's as long as a slot. |
+| `latest_into`, `append_into` | Fill a buffer of yours, without using the heap. A refusal leaves it as it was. Each also takes a scratch buffer that's as long as a slot. |
 | `entry_size()`, `slot_size()`, `sector_size()`, `memory_size()` | Give the sizes in bytes. An entry, a buffer or memory of any other size is refused. |
 
 - An entry is little-endian, and any unused high bits of its last byte must be zeros.

@@ -4,6 +4,7 @@
 // memory. So the memory has this lap's entries and then the last lap's, and the latest entry is the
 // one before the lap changes. A cut-off write or erase can't make an entry or change one, since
 // both leave ones where a record has zeros, and every tear is caught.
+// Memory whose laps are in any other order is refused, since an append could be lost in it.
 
 part of berger
 
@@ -27,6 +28,14 @@ BadGeometry is Shown {
       :too_large => "the log is larger than any memory can be"
     }
   }
+}
+
+// The memory has entries in an order that no appends to blank memory could have left, so something
+// else wrote it. Not all such memory can be told from a log.
+pub data ForeignMemory {}
+
+ForeignMemory is Shown {
+  fn text(self) -> Text { "the memory isn't this log's" }
 }
 
 // The steps of an append. First erase the sector, if there is one, and only once that has finished,
@@ -86,8 +95,9 @@ pub fn CircularLog.memory_size(self) -> Size { @sectors * @sector_size() }
 
 // Returns the log's entries, oldest first. An entry stays until it's erased, unless a cut-off erase
 // could have destroyed a later one.
-pub fn CircularLog.entries(self, memory: [u8]) -> List<List<u8>> fails WrongSize {
-  claim fails == (memory.size != @memory_size())
+pub fn CircularLog.entries(self, memory: [u8]) -> List<List<u8>> fails WrongSize | ForeignMemory {
+  claim succeeds == @accepts(memory)
+  claim (fails WrongSize(_)) == (memory.size != @memory_size())
   claim if succeeds { result == @ring(memory).entries() }
   claim never panics
   claim terminates
@@ -117,8 +127,9 @@ pub fn CircularLog.entries(self, memory: [u8]) -> List<List<u8>> fails WrongSize
 }
 
 // Returns the latest entry, or none if the log has no entries.
-pub fn CircularLog.latest(self, memory: [u8]) -> List<u8>? fails WrongSize {
-  claim fails == (memory.size != @memory_size())
+pub fn CircularLog.latest(self, memory: [u8]) -> List<u8>? fails WrongSize | ForeignMemory {
+  claim succeeds == @accepts(memory)
+  claim (fails WrongSize(_)) == (memory.size != @memory_size())
   claim if succeeds { result == @ring(memory).latest_entry() }
   claim never panics
   claim terminates
@@ -128,14 +139,13 @@ pub fn CircularLog.latest(self, memory: [u8]) -> List<u8>? fails WrongSize {
   if @latest_into(memory, edit entry, edit scratch) { entry } else { none }
 }
 
-// Like latest, but fills a buffer of the caller's, or returns false and leaves it as it was.
-// `scratch` is room to work in, as long as a slot.
+// Like latest, but fills a buffer of the caller's, or returns false. That or a failure leaves the
+// buffer as it was. `scratch` is room to work in, as long as a slot.
 pub fn CircularLog.latest_into(self, memory: [u8], edit entry: [u8], edit scratch: [u8]) -> Bool
-    fails WrongSize {
-  claim succeeds
-    == (memory.size == @memory_size()
-      and entry.size == @entry_size()
-      and scratch.size == @slot_size())
+    fails WrongSize | ForeignMemory {
+  spec has_buffers = (old entry).size == @entry_size() and (old scratch).size == @slot_size()
+  claim succeeds == (@accepts(memory) and has_buffers)
+  claim (fails WrongSize(_)) == (memory.size != @memory_size() or not has_buffers)
   claim if succeeds {
     @ring(memory).latest_entry() == if result { entry } else { none }
   }
@@ -157,8 +167,9 @@ pub fn CircularLog.latest_into(self, memory: [u8], edit entry: [u8], edit scratc
 
 // Returns the steps that add an entry to the log. It's the caller who takes them.
 pub fn CircularLog.append(self, memory: [u8], entry: [u8]) -> AppendSteps
-    fails WrongSize | DataTooWide {
-  claim succeeds == (memory.size == @memory_size() and @format.fits(entry))
+    fails WrongSize | DataTooWide | ForeignMemory {
+  claim succeeds == (@accepts(memory) and @format.fits(entry))
+  claim (fails ForeignMemory(_)) == (@is_foreign(memory) and @format.fits(entry))
   claim if succeeds {
     @are_steps_for(memory, entry, result.erase_sector, result.offset, result.bytes)
   }
@@ -180,9 +191,10 @@ pub fn CircularLog.append_into(
   entry: [u8],
   edit bytes: [u8],
   edit scratch: [u8],
-) -> Placement fails WrongSize | DataTooWide {
+) -> Placement fails WrongSize | DataTooWide | ForeignMemory {
   spec has_buffers = (old bytes).size == @slot_size() and (old scratch).size == @slot_size()
-  claim succeeds == (memory.size == @memory_size() and @format.fits(entry) and has_buffers)
+  claim succeeds == (@accepts(memory) and @format.fits(entry) and has_buffers)
+  claim (fails ForeignMemory(_)) == (@is_foreign(memory) and @format.fits(entry) and has_buffers)
   claim if succeeds {
     @are_steps_for(memory, entry, result.erase_sector, result.offset, bytes)
   }
@@ -202,13 +214,15 @@ pub fn CircularLog.append_into(
   Placement { erase_sector: @sector_to_erase(memory, next.slot), offset: next.slot * @slot_size() }
 }
 
-// Finds the last entry before the lap changes.
-fn CircularLog.find_latest(self, memory: [u8], edit scratch: [u8]) -> Position? {
+// Finds the last entry before the lap changes, which it may only do once, and between sectors.
+fn CircularLog.find_latest(self, memory: [u8], edit scratch: [u8]) -> Position?
+    fails ForeignMemory {
   require memory.size == @memory_size(), scratch.size == @slot_size()
 
   spec ring = @ring(memory)
-  claim result?.slot == ring.latest()
-  claim if result is some(found) {
+  claim fails == ring.is_foreign()
+  claim if succeeds { result?.slot == ring.latest() }
+  claim if succeeds and result is some(found) {
     found.slot < @slot_count() and found.lap == ring.slots[found.slot].lap
   }
 
@@ -224,12 +238,31 @@ fn CircularLog.find_latest(self, memory: [u8], edit scratch: [u8]) -> Position? 
     }
 
     lap = @format.read(@slot(memory, slot), edit scratch) else continue
-    if latest is some(earlier) and earlier.lap != lap { return earlier }
+    if latest is some(earlier) and earlier.lap != lap {
+      is_in_one_sector = earlier.slot / @slots_per_sector == slot / @slots_per_sector
+      if is_in_one_sector or @has_lap_after(memory, slot, earlier.lap, edit scratch) {
+        fail ForeignMemory {}
+      }
+
+      return earlier
+    }
 
     latest = Position { slot, lap }
   }
 
   latest
+}
+
+// Whether any slot after this one has an entry from the lap.
+fn CircularLog.has_lap_after(self, memory: [u8], slot: Size, lap: Lap, edit scratch: [u8]) -> Bool {
+  require memory.size == @memory_size(), scratch.size == @slot_size()
+  claim result == any later in slot + 1..@slot_count() { @ring(memory).slots[later].lap == lap }
+
+  for later in slot + 1..@slot_count() {
+    if @format.read(@slot(memory, later), edit scratch) == lap { return true }
+  }
+
+  false
 }
 
 fn CircularLog.entries_between(self, memory: [u8], start: Size, end: Size) -> List<List<u8>> {

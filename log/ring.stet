@@ -18,6 +18,14 @@ spec fn CircularLog.ring(self, memory: [u8]) -> Ring {
   Ring { slots, slots_per_sector: @slots_per_sector, sectors: @sectors }
 }
 
+spec fn CircularLog.accepts(self, memory: [u8]) -> Bool {
+  memory.size == @memory_size() and not @ring(memory).is_foreign()
+}
+
+spec fn CircularLog.is_foreign(self, memory: [u8]) -> Bool {
+  memory.size == @memory_size() and @ring(memory).is_foreign()
+}
+
 spec fn CircularLog.are_steps_for(
   self,
   memory: [u8],
@@ -65,6 +73,23 @@ spec fn sector_start(slot: Int, slots_per_sector: Int) -> Int {
 // The slot after the last one of the sector that this slot is in.
 spec fn Ring.sector_end(self, slot: Int) -> Int {
   sector_start(slot, @slots_per_sector) + @slots_per_sector
+}
+
+// Whether the lap differs between two entries of one sector, or changes more than once.
+spec fn Ring.is_foreign(self) -> Bool {
+  opaque
+
+  any first in 0..@slots.size {
+    any second in first + 1..@slots.size {
+      laps_differ(@slots[first], @slots[second])
+        and (second < @sector_end(first)
+          or any third in second + 1..@slots.size { laps_differ(@slots[second], @slots[third]) })
+    }
+  }
+}
+
+spec fn laps_differ(a: Content, b: Content) -> Bool {
+  a.lap is not none and b.lap is not none and a.lap != b.lap
 }
 
 // The slot of the last entry before the lap changes.

@@ -1,6 +1,6 @@
 // A fob that holds a log of numbers, and stands in for the hardware.
 
-import berger { AppendSteps, CircularLog }
+import berger { AppendSteps, CircularLog, ForeignMemory }
 import ./helpers { blank, number_data, with_missed, zero_positions }
 
 pub data Fob { log: CircularLog, entry_bits: Size, memory: List<u8> }
@@ -38,6 +38,20 @@ pub fn Fob.append_up_to(edit self, last: Int) {
 pub fn Fob.entries(self) -> List<Int> { @log.entries(@memory).map(entry => number_in(entry)) }
 
 pub fn Fob.latest(self) -> Int? { @log.latest(@memory).map(entry => number_in(entry)) }
+
+// Every call has to refuse the memory as not this log's, and leave the caller's buffer as it was.
+pub fn Fob.expect_refused(self) {
+  entry = number_data(1, @entry_bits)
+  expect @log.entries(@memory) fails ForeignMemory {}
+  expect @log.latest(@memory) fails ForeignMemory {}
+  expect @log.append(@memory, entry) fails ForeignMemory {}
+
+  var latest = List.filled(entry.size, u8(7)), bytes = List.filled(@log.slot_size(), u8(7))
+  var scratch = blank(@log.slot_size())
+  expect @log.latest_into(@memory, edit latest, edit scratch) fails ForeignMemory {}
+  expect @log.append_into(@memory, entry, edit bytes, edit scratch) fails ForeignMemory {}
+  expect (latest + bytes).all(byte => byte == 7)
+}
 
 fn Fob.take_steps(edit self, steps: AppendSteps, written: [u8]) -> (Int?, Int) {
   if steps.erase_sector is some(sector) {

@@ -2,7 +2,8 @@
 
 import berger { CircularLog }
 import random
-import ./helpers { blank, random_data, with_missed, zero_positions }
+import ./fob { Fob }
+import ./helpers { blank, random_data, to_bits, with_missed, zero_positions }
 
 type EntryBits = Int where 0 <= it <= 40
 type SpareBytes = Int where 0 <= it <= 2
@@ -178,17 +179,30 @@ fn jumbled_memory(shape: Shape, seed: u32) -> List<u8> {
   memory
 }
 
-// Other writers void the promises about the history, but not these.
-test "in any memory, the latest entry is the last, and a finished append becomes it" (
-  shape: Shape,
-  seed: u32,
-) {
-  log = shape.log()
-  var memory = jumbled_memory(shape, seed)
-  entries = log.entries(memory)
-  expect log.latest(memory) == entries.last()
+// The model of a refusal, which reads each slot as a plain record.
+fn Shape.is_foreign(self, memory: [u8]) -> Bool {
+  slot_size = @log().slot_size()
+  layout = berger.plan(@entry_bits + 1, 8 * slot_size - @entry_bits - 1)
+  var readable = List<(Int, Bool)>()
+  for at, slot in memory.chunks(slot_size).list() {
+    if slot[layout.record_size()..].any(byte => byte != 0xff) { continue }
+    data = layout.decode(slot[..layout.record_size()]) catch _ { continue }
+    readable.push((at / @slots, to_bits(data)[@entry_bits]))
+  }
 
-  entry = random_data(shape.entry_bits, seed)
+  readable.chunks_by(((_, bit)) => bit).size > 2
+    or readable.any(((sector, bit)) => readable.has((sector, not bit)))
+}
+
+// Other writers void the promises about the history, but not these.
+fn Shape.expect_refused_or_usable(self, take memory: List<u8>, entry: List<u8>) {
+  log = @log()
+  if @is_foreign(memory) {
+    return Fob { log, entry_bits: @entry_bits, memory }.expect_refused()
+  }
+
+  expect log.latest(memory) == log.entries(memory).last()
+
   steps = log.append(memory, entry)
   if steps.erase_sector is some(sector) {
     memory[sector * log.sector_size()..(sector + 1) * log.sector_size()].fill(0xff)
@@ -198,4 +212,22 @@ test "in any memory, the latest entry is the last, and a finished append becomes
   expect target == blank(target.size)
   target.copy_from(steps.bytes)
   expect log.latest(memory) == entry
+}
+
+test "in any memory that isn't refused, a finished append becomes the latest" (
+  shape: Shape,
+  seed: u32,
+) {
+  shape.expect_refused_or_usable(jumbled_memory(shape, seed), random_data(shape.entry_bits, seed))
+}
+
+test "so it does in every small memory of blank slots, torn ones and entries from either lap" {
+  (slots, sectors) = each([(1, 4), (2, 2), (2, 3), (3, 2)])
+  shape = Shape { entry_bits: 28, spare_bytes: 0, slots, sectors }
+  kinds: [u32; 4] = [0xffff_ffff, 0x0180_fbff, 0x0080_fbff, 0x0100_fffd]
+  for choices in 0..4.pow(slots * sectors) {
+    var memory = List<u8>()
+    for slot in 0..slots * sectors { memory.put_be32(kinds[(choices >> (2 * slot)) & 3]) }
+    shape.expect_refused_or_usable(memory, [9, 0, 0, 0])
+  }
 }
