@@ -126,17 +126,20 @@ For plans:
 The main claims are in rules.stet. The rest are on the functions in berger.stet and planner.stet.
 
 The log's proofs assume that a cut-off write may miss any of its bits, and that a cut-off erase may set any of its sector's bits but clears none. For a log of any shape, whose memory began all blank and has only been changed by its own appends, however many were cut off:
+- The memory is never refused.
 - The latest entry is the last one that was completely written, or none if there wasn't one.
 - The entries are an unbroken run of the most recent ones that were completely written, in order. After torn writes, that run can be as short as one entry.
 - Every readable entry is listed, with one exception. While the latest entry's sector is full, the next sector's entries can be left out if that sector has a gap, which is an entry and then a blank or unreadable slot.
 - An append that asks for no erase drops nothing, unless it uses a sector's last slot and the next sector has a gap.
 - If no append was cut off, there's an entry for every slot that isn't blank.
 
-In any other memory, the log may list entries that nobody wrote, leave out readable ones, or give an old one as the latest, with no warning. But these hold for any memory at all:
+In any other memory that it accepts, the log may list entries that nobody wrote, leave out readable ones, or give an old one as the latest, with no warning. But these hold for any memory at all:
+- Every call refuses it as foreign just when the log's bit changes more than once, or within a sector, unless a size is wrong or the entry is too wide. Any refusal leaves the result buffer of `latest_into` or `append_into` as it was.
+- If it's accepted, a finished append becomes the latest entry, and the memory is still accepted.
 - An append's bytes go to one slot, which is blank once any erase that it asked for is done.
 - `latest` is the last of `entries`.
 - `latest_into` and `append_into` never allocate. They give the same entry, erase and offset as `latest` and `append`, and bytes that keep the same promises.
-- Setting up is refused only for too few sectors or slots, a slot that's smaller than the planner needs, or more than 2^56 bytes in all. The other calls are refused only for a wrong size, or an entry that's too wide.
+- Setting up is refused only for too few sectors or slots, a slot that's smaller than the planner needs, or more than 2^56 bytes in all. The other calls are refused only for a wrong size, an entry that's too wide, or foreign memory.
 
 The log's main claims are in log/rules.stet. The rest are on the functions in log/log.stet.
 
@@ -151,7 +154,7 @@ To rely on the package not panicking, put `claim never panics` on your function 
 - Memory decodes only if it's the very record that `encode` makes from that data. That matters only for damage other than an unfinished write.
 - `encode`, `decode` and `check_all` use memory in proportion to the bytes that they're given, however large the layout is.
 - A log picks just the slot and the erase that NOTES.md describes, and a blank or unreadable slot hides just the entries before it. The code is proved to follow log/ring.stet, and a separate model tests that those are the right rules.
-- A slot's exact bytes, and which failure a log's refused call gives.
+- A slot's exact bytes, and what a refused call says of a wrong size or an entry that's too wide.
 
 The scripts in test/ try records of up to 43 million bits, logs of up to a million slots, and the examples above. slow/largest.sh tries records at the limit.
 

@@ -64,6 +64,20 @@ pub spec fn is_end_of(newer: [List<u8>], older: [List<u8>]) -> Bool {
   newer.size <= older.size and older[older.size - newer.size..] == newer
 }
 
+pub proof fn the_logs_own_memory_is_never_refused(
+  log: CircularLog,
+  visits: [Visit],
+  memory: [u8],
+  entry: [u8],
+) {
+  require log.is_history(visits, memory)
+  claim log.entries(memory) succeeds and log.latest(memory) succeeds
+  claim if log.format.fits(entry) { log.append(memory, entry) succeeds }
+
+  history_is_kept(log, visits, memory)
+  only_rings_in_order_are_accepted(log.ring(memory))
+}
+
 pub proof fn the_latest_entry_survives_any_pulls(log: CircularLog, visits: [Visit], memory: [u8]) {
   require log.is_history(visits, memory)
   claim log.latest(memory) == finished_entries(visits).last()
@@ -160,9 +174,16 @@ pub proof fn the_latest_entry_is_the_last(log: CircularLog, memory: [u8]) {
   claim if log.entries(memory) returns entries { log.latest(memory) == entries.last() }
 }
 
-// Whatever the memory held, a dock that's given steps and finishes them has stored its entry.
+// Whatever the memory held, a dock that's given steps and finishes them has stored its entry,
+// and the memory is still accepted.
 pub proof fn a_finished_append_becomes_the_latest(log: CircularLog, memory: [u8], entry: [u8]) {
   claim if log.append(memory, entry) returns steps {
     log.latest(log.written(memory, steps)) returns latest and latest == entry
+  }
+
+  if log.append(memory, entry) returns steps {
+    only_rings_in_order_are_accepted(log.ring(memory))
+    finished_append_is_latest(log, memory, entry, steps)
+    only_rings_in_order_are_accepted(log.ring(log.written(memory, steps)))
   }
 }

@@ -252,6 +252,43 @@ proof fn append_keeps_the_log(
   }
 }
 
+// Steps that finish tear nothing, so this doesn't need the log to have written the memory.
+proof fn finished_append_is_latest(
+  log: CircularLog,
+  before: [u8],
+  entry: [u8],
+  steps: AppendSteps,
+) {
+  spec was = log.ring(before)
+  spec now = log.ring(log.written(before, steps))
+
+  require log.gives(before, entry, steps), was.is_in_order()
+
+  claim now.is_in_order() and now.latest_entry() == entry
+
+  erased = log.ring(log.erased(before, steps))
+  next = was.next_slot()
+  prove every slot in 0..log.slot_count() {
+    (if was.erases(slot) {
+      erased.slots[slot].is_blank
+    } else {
+      erased.slots[slot] == was.slots[slot]
+    })
+      and now.slots[slot]
+        == if slot == next { log.format.content(steps.bytes) } else { erased.slots[slot] }
+  } by {
+    slot_after_erase(log, before, entry, steps, slot)
+    slot_after_write(log, before, entry, steps, slot)
+    slot_is_in_ring(log, before, slot)
+    slot_is_in_ring(log, log.erased(before, steps), slot)
+    slot_is_in_ring(log, log.written(before, steps), slot)
+  }
+
+  next_slot_has_room(was)
+  erase_only_drops_oldest(was, erased)
+  finished_write_adds_its_entry(erased, now)
+}
+
 proof fn history_is_kept(log: CircularLog, visits: [Visit], memory: [u8]) {
   require log.is_history(visits, memory)
 
