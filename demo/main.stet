@@ -16,7 +16,7 @@ fn Ride.from_data(data: [u8]) -> Ride {
   Ride { dock: number % (1 << field_bits), minutes: number >> field_bits }
 }
 
-type Pull = afterward | during_erase | during_write
+type Pull = during_erase | during_write | just_after_write
 
 // These two stand in for the hardware, where an erase sets bits and a write can only clear them.
 fn erase(edit fob: [u8], offset: Size, size: Size) { fob[offset..offset + size].fill(0xff) }
@@ -26,10 +26,10 @@ fn write(edit fob: [u8], offset: Size, bytes: [u8]) {
 }
 
 // Takes the steps that the log gives, until the fob is pulled away.
-fn store(log: CircularLog, edit fob: [u8], ride: Ride, pull: Pull) {
+fn store(log: CircularLog, edit fob: [u8], ride: Ride, pull: Pull?) {
   steps = log.append(fob, ride.to_data())
   if steps.erase_sector is some(sector) {
-    if pull is :during_erase {
+    if pull == :during_erase {
       erase(edit fob, sector * log.sector_size(), log.sector_size() / 2)
       return Console.print("  pulled while erasing sector {sector}")
     }
@@ -38,37 +38,42 @@ fn store(log: CircularLog, edit fob: [u8], ride: Ride, pull: Pull) {
     Console.print("  erased sector {sector}")
   }
 
-  if pull is :during_write {
+  if pull == :during_write {
     write(edit fob, steps.offset, steps.bytes[..2])
     return Console.print("  pulled while writing at {steps.offset}")
   }
 
   write(edit fob, steps.offset, steps.bytes)
+  if pull == :just_after_write {
+    Console.print("  pulled before the dock heard that it was written")
+  }
+}
+
+// After each pull, the rider puts the fob back and the dock tries the same ride again.
+fn log_ride(log: CircularLog, edit fob: [u8], ride: Ride, pulls: [Pull]) {
+  for attempt in 0..=pulls.size {
+    Console.print("a ride to dock {ride.dock}")
+    store(log, edit fob, ride, pulls.get(attempt))
+    Console.print("  the log has {log.entries(fob).map(entry => Ride.from_data(entry).dock)}")
+  }
 }
 
 fn main() {
   log = CircularLog.new(2 * field_bits, slot_size: 4, slots_per_sector: 2, sectors: 3)
   var fob = List.filled(log.memory_size(), u8(0xff))
 
-  // After a pull, the rider puts the fob back and the dock tries the same ride again.
-  visits = [
-    (Ride { dock: 412, minutes: 23 }, Pull.afterward),
-    (Ride { dock: 77, minutes: 9 }, Pull.afterward),
-    (Ride { dock: 130, minutes: 41 }, Pull.afterward),
-    (Ride { dock: 8, minutes: 15 }, Pull.afterward),
-    (Ride { dock: 56, minutes: 30 }, Pull.afterward),
-    (Ride { dock: 245, minutes: 18 }, Pull.afterward),
-    (Ride { dock: 901, minutes: 12 }, Pull.during_erase),
-    (Ride { dock: 901, minutes: 12 }, Pull.afterward),
-    (Ride { dock: 63, minutes: 27 }, Pull.during_write),
-    (Ride { dock: 63, minutes: 27 }, Pull.afterward),
+  rides: List<(Ride, List<Pull>)> = [
+    (Ride { dock: 412, minutes: 23 }, []),
+    (Ride { dock: 77, minutes: 9 }, []),
+    (Ride { dock: 130, minutes: 41 }, []),
+    (Ride { dock: 8, minutes: 15 }, []),
+    (Ride { dock: 56, minutes: 30 }, []),
+    (Ride { dock: 245, minutes: 18 }, []),
+    (Ride { dock: 901, minutes: 12 }, [:during_erase]),
+    (Ride { dock: 63, minutes: 27 }, [:during_write]),
   ]
 
-  for (ride, pull) in visits {
-    Console.print("a ride to dock {ride.dock}")
-    store(log, edit fob, ride, pull)
-    Console.print("  the log has {log.entries(fob).map(entry => Ride.from_data(entry).dock)}")
-  }
+  for (ride, pulls) in rides { log_ride(log, edit fob, ride, pulls) }
 
   if log.latest(fob) is some(entry) {
     ride = Ride.from_data(entry)

@@ -32,3 +32,29 @@ test "rides stay until they're erased, and each interrupted ride is logged once"
     "the latest ride was 27 minutes, to dock 63",
   ]
 }
+
+fn new_fob() -> (CircularLog, List<u8>) {
+  log = CircularLog.new(28, slot_size: 4, slots_per_sector: 2, sectors: 3)
+  (log, List.filled(log.memory_size(), u8(0xff)))
+}
+
+fn rides_on(log: CircularLog, fob: [u8]) -> List<Ride> {
+  log.entries(fob).map(entry => Ride.from_data(entry))
+}
+
+test "a ride whose write finished just before the pull isn't written again" {
+  (log, blank) = new_fob()
+  ride = Ride { dock: 7, minutes: 20 }
+  var fob = copy blank
+  log_ride(log, edit fob, ride, [:just_after_write])
+  expect rides_on(log, fob) == [ride]
+  expect fob[4..] == blank[4..]
+}
+
+test "a ride whose write was torn is written again" {
+  (log, blank) = new_fob()
+  ride = Ride { dock: 7, minutes: 20 }
+  var fob = copy blank
+  log_ride(log, edit fob, ride, [:during_write])
+  expect rides_on(log, fob) == [ride]
+}
