@@ -33,8 +33,8 @@ test "rides stay until they're erased, and each interrupted ride is logged once"
   ]
 }
 
-fn new_fob() -> (CircularLog, List<u8>) {
-  log = CircularLog.new(28, slot_size: 4, slots_per_sector: 2, sectors: 3)
+fn new_fob(sectors: Size = 3) -> (CircularLog, List<u8>) {
+  log = CircularLog.new(28, slot_size: 4, slots_per_sector: 2, sectors: sectors)
   (log, List.filled(log.memory_size(), u8(0xff)))
 }
 
@@ -57,4 +57,16 @@ test "a ride whose write was torn is written again" {
   var fob = copy blank
   log_ride(log, edit fob, ride, [:during_write])
   expect rides_on(log, fob) == [ride]
+}
+
+// There are only two different rides, so a dock can't take an equal one for a retry.
+test "each ride is logged once, however the fob is pulled" (rides: List<(Bool, List<Pull>)>) {
+  (log, blank) = new_fob(sectors: rides.size + 2)
+  var fob = copy blank, taken = List<Ride>()
+  for (is_long, pulls) in rides {
+    ride = Ride { dock: 7, minutes: if is_long { 45 } else { 20 } }
+    log_ride(log, edit fob, ride, pulls)
+    taken.push(ride)
+    expect rides_on(log, fob) == taken
+  }
 }
