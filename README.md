@@ -19,7 +19,7 @@ fn main() {
   Console.print("{layout.check([0xff, 0xff, 0xff, 0xff])}")  // blank
 }
 ```
-demo/main.stet keeps a log of rides on a simulated fob, through a cut-off write and a cut-off erase. Build it with `stet build demo/main.stet -o tmp/demo`, and run tmp/demo.
+demo/main.stet keeps a log of rides on a simulated fob, through a cut-off write, a cut-off erase, and a pull just after a write. Build it with `stet build demo/main.stet -o tmp/demo`, and run tmp/demo.
 
 ## The codes
 | Layout | Catches | Check bits for 120 bits of data | Data is readable in place |
@@ -99,13 +99,17 @@ Where the log can tell that it didn't write the memory, listing the entries, get
 | `entry_size()`, `slot_size()`, `sector_size()`, `memory_size()` | Give the sizes in bytes. An entry, a buffer or memory of any other size is refused. |
 
 - An entry is little-endian, and any unused high bits of its last byte must be zeros.
-- After a pull, read the memory again and ask for new steps. The write may have finished just before the pull, and then appending the same entry again stores it twice.
 - A torn slot is skipped, and stays used until its sector is erased.
 - An entry stays in the log until its sector is erased, so a fob with six slots can show six entries. An erased sector's entries are gone, even if the write that was to follow never happens.
 - There's one exception, so that the history never has a hole. While the latest entry's sector has no slot left, the next may be half erased, and it only gives the entries after its last blank or unreadable slot. If an erase damages 2 and spares 1, neither is listed. A torn write looks just the same, so it hides the entries before it in that sector too.
 - Each call may read all of the memory, and takes time in proportion to its size.
 
 The format is at the top of log/slots.stet and log/log.stet.
+
+### What a dock has to do
+The bytes can't settle these, so the log gives no warning of them.
+
+**Number your rides within the entry, and retry only if the latest entry isn't that ride.** A write may finish just before the pull. Appending 7 again then lists 7, 7, which looks just like two equal rides. Give a ride its number once, before the first try, such as one more than the latest entry's. After a pull, read the memory again. If `latest` is that ride, write nothing, and otherwise ask for new steps. `log_ride` in demo/main.stet does so. It supposes that no other ride was appended between the tries.
 
 ## What's proved
 For records of every code, with 1 to 2^36 bits of data:
@@ -155,6 +159,7 @@ To rely on the package not panicking, put `claim never panics` on your function 
 - `encode`, `decode` and `check_all` use memory in proportion to the bytes that they're given, however large the layout is.
 - A log picks just the slot and the erase that NOTES.md describes, and a blank or unreadable slot hides just the entries before it. The code is proved to follow log/ring.stet, and a separate model tests that those are the right rules.
 - A slot's exact bytes, and what a refused call says of a wrong size or an entry that's too wide.
+- The demo's dock logs each ride once, however the fob is pulled.
 
 The scripts in test/ try records of up to 43 million bits, logs of up to a million slots, and the examples above. slow/largest.sh tries records at the limit.
 

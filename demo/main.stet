@@ -1,19 +1,28 @@
-// A dock logs rides on a key fob, and twice the rider pulls the fob away too soon.
+// A dock logs rides on a key fob, and three times the rider pulls the fob away too soon.
 import berger { CircularLog }
 
-// A ride is its dock and its minutes, in 14 bits each. That leaves 4 bits of a 4-byte slot for the
-// log.
-const field_bits = 14
+// An entry is a ride's dock and its minutes, in 10 bits each, and then its number in 8. That leaves
+// 4 bits of a 4-byte slot for the log.
+const field_bits = 10
+const entry_bits = 2 * field_bits + 8
 
 type Field = Int where 0 <= it < 1 << field_bits
 
 data Ride { dock: Field, minutes: Field }
 
-fn Ride.to_data(self) -> [u8; 4] { u32(@dock | (@minutes << field_bits)).le_bytes() }
+fn Ride.to_entry(self, number: u8) -> [u8; 4] {
+  u32(@dock | (@minutes << field_bits) | (Int(number) << (2 * field_bits))).le_bytes()
+}
 
-fn Ride.from_data(data: [u8]) -> Ride {
-  number = Int(data.load_le32(0))
-  Ride { dock: number % (1 << field_bits), minutes: number >> field_bits }
+fn Ride.from_entry(entry: [u8]) -> Ride {
+  bits = Int(entry.load_le32(0))
+  Ride { dock: bits % (1 << field_bits), minutes: (bits >> field_bits) % (1 << field_bits) }
+}
+
+// A ride's number only has to differ from the one before it, so it can wrap around.
+fn next_ride_number(log: CircularLog, fob: [u8]) -> u8 {
+  latest = log.latest(fob) else return 0
+  u8.wrap((latest.load_le32(0) >> (2 * field_bits)) + 1)
 }
 
 type Pull = during_erase | during_write | just_after_write
@@ -26,8 +35,8 @@ fn write(edit fob: [u8], offset: Size, bytes: [u8]) {
 }
 
 // Takes the steps that the log gives, until the fob is pulled away.
-fn store(log: CircularLog, edit fob: [u8], ride: Ride, pull: Pull?) {
-  steps = log.append(fob, ride.to_data())
+fn store(log: CircularLog, edit fob: [u8], entry: [u8], pull: Pull?) {
+  steps = log.append(fob, entry)
   if steps.erase_sector is some(sector) {
     if pull == :during_erase {
       erase(edit fob, sector * log.sector_size(), log.sector_size() / 2)
@@ -49,17 +58,24 @@ fn store(log: CircularLog, edit fob: [u8], ride: Ride, pull: Pull?) {
   }
 }
 
-// After each pull, the rider puts the fob back and the dock tries the same ride again.
+// After each pull, the rider puts the fob back. The dock can't tell whether its write finished, so
+// it looks for the ride before it tries again.
 fn log_ride(log: CircularLog, edit fob: [u8], ride: Ride, pulls: [Pull]) {
+  // The ride keeps this number on every try, or a retry would look like a new ride.
+  entry = ride.to_entry(next_ride_number(log, fob))
   for attempt in 0..=pulls.size {
     Console.print("a ride to dock {ride.dock}")
-    store(log, edit fob, ride, pulls.get(attempt))
-    Console.print("  the log has {log.entries(fob).map(entry => Ride.from_data(entry).dock)}")
+    if log.latest(fob) is some(latest) and latest == entry[..] {
+      return Console.print("  it's already the latest, so there's nothing to write")
+    }
+
+    store(log, edit fob, entry, pulls.get(attempt))
+    Console.print("  the log has {log.entries(fob).map(stored => Ride.from_entry(stored).dock)}")
   }
 }
 
 fn main() {
-  log = CircularLog.new(2 * field_bits, slot_size: 4, slots_per_sector: 2, sectors: 3)
+  log = CircularLog.new(entry_bits, slot_size: 4, slots_per_sector: 2, sectors: 3)
   var fob = List.filled(log.memory_size(), u8(0xff))
 
   rides: List<(Ride, List<Pull>)> = [
@@ -67,7 +83,7 @@ fn main() {
     (Ride { dock: 77, minutes: 9 }, []),
     (Ride { dock: 130, minutes: 41 }, []),
     (Ride { dock: 8, minutes: 15 }, []),
-    (Ride { dock: 56, minutes: 30 }, []),
+    (Ride { dock: 56, minutes: 30 }, [:just_after_write]),
     (Ride { dock: 245, minutes: 18 }, []),
     (Ride { dock: 901, minutes: 12 }, [:during_erase]),
     (Ride { dock: 63, minutes: 27 }, [:during_write]),
@@ -76,7 +92,7 @@ fn main() {
   for (ride, pulls) in rides { log_ride(log, edit fob, ride, pulls) }
 
   if log.latest(fob) is some(entry) {
-    ride = Ride.from_data(entry)
+    ride = Ride.from_entry(entry)
     Console.print("the latest ride was {ride.minutes} minutes, to dock {ride.dock}")
   }
 }

@@ -14,7 +14,10 @@ test "rides stay until they're erased, and each interrupted ride is logged once"
     "a ride to dock 8",
     "  the log has [412, 77, 130, 8]",
     "a ride to dock 56",
+    "  pulled before the dock heard that it was written",
     "  the log has [412, 77, 130, 8, 56]",
+    "a ride to dock 56",
+    "  it's already the latest, so there's nothing to write",
     "a ride to dock 245",
     "  the log has [412, 77, 130, 8, 56, 245]",
     "a ride to dock 901",
@@ -34,12 +37,12 @@ test "rides stay until they're erased, and each interrupted ride is logged once"
 }
 
 fn new_fob(sectors: Size = 3) -> (CircularLog, List<u8>) {
-  log = CircularLog.new(28, slot_size: 4, slots_per_sector: 2, sectors: sectors)
+  log = CircularLog.new(entry_bits, slot_size: 4, slots_per_sector: 2, sectors: sectors)
   (log, List.filled(log.memory_size(), u8(0xff)))
 }
 
 fn rides_on(log: CircularLog, fob: [u8]) -> List<Ride> {
-  log.entries(fob).map(entry => Ride.from_data(entry))
+  log.entries(fob).map(entry => Ride.from_entry(entry))
 }
 
 test "a ride whose write finished just before the pull isn't written again" {
@@ -69,4 +72,12 @@ test "each ride is logged once, however the fob is pulled" (rides: List<(Bool, L
     taken.push(ride)
     expect rides_on(log, fob) == taken
   }
+}
+
+test "equal rides are still told apart once their numbers wrap around" {
+  (log, blank) = new_fob(sectors: 130)
+  ride = Ride { dock: 1023, minutes: 1023 }
+  var fob = copy blank
+  for _ in 0..260 { log_ride(log, edit fob, ride, [:just_after_write]) }
+  expect rides_on(log, fob) == List.filled(260, ride)
 }
