@@ -111,6 +111,12 @@ The bytes can't settle these, so the log gives no warning of them.
 
 **Number your rides within the entry, and retry only if the latest entry isn't that ride.** A write may finish just before the pull. Appending 7 again then lists 7, 7, which looks just like two equal rides. Give a ride its number once, before the first try, such as one more than the latest entry's. After a pull, read the memory again. If `latest` is that ride, write nothing, and otherwise ask for new steps. `log_ride` in demo/main.stet does so. It supposes that no other ride was appended between the tries.
 
+**See that a wiped fob reads as all ones.** A wipe that's cut off can bring back an old balance. Append 1 to 8 to the log above, and erase only sector 0: it reads as a good log whose latest is 6.
+
+**Use only a read that finished.** Append 1 to 5, and get ones after the first 4 bytes of a read: the latest is 1, and an append would be aimed at the slot that holds 2.
+
+**Read back each append, and retire a fob after a few failures.** The append worked if `latest` is now that ride. A worn bit looks like a torn write, and can jam the log. Append 1 and 2, with bit 0 of byte 8 stuck at one: every try at appending 3 picks the same slot, and none is stored.
+
 ## What's proved
 For records of every code, with 1 to 2^36 bits of data:
 - All data that fits is accepted, and its record is labeled whole and reads back the same.
