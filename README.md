@@ -37,6 +37,25 @@ The required guarantee is the least that you'll accept, and is `:every_tear` (th
 
 Asking for less doesn't get you a faster code. If you need speed, or data that's readable in place, use `Layout.modular(data_bits, spare_bits)`, and see that its `guarantee()` is enough.
 
+```stet
+import local/berger { DataBits, Layout }
+
+// Returns none if no code fits.
+fn layout_in_place(data_bits: DataBits, spare_bits: Size) -> Layout? {
+  Layout.modular(data_bits, spare_bits)
+}
+
+fn main() {
+  for spare_bits in [40, 7, 5, 0] {
+    if layout_in_place(120, spare_bits) is some(layout) {
+      Console.print("{layout.code} {layout.guarantee()}")  // full every_tear twice, modular up_to(11)
+    } else {
+      Console.print("no code fits")
+    }
+  }
+}
+```
+
 **Records that are read with the wrong layout can decode as wrong data.** `plan` used to prefer a modular count to a balanced word, so some `:up_to` requests now get another layout than they did. If you have records stored under a modular plan, replace that call with `Layout.modular(data_bits, spare_bits)`, with the same numbers. For example, `plan(28, 3, :up_to(3))` used to store `12 34 7f 03` as `12 34 7f e3`. Today's plan labels that record whole, and decodes it as `e0 f2 06 04`.
 
 | A layout's call | What it does |

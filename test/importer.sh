@@ -20,4 +20,5 @@ try_example() {
 }
 
 try_example 1 'whole\n123456\ntorn\nblank'
-try_example 2 '[3, 4, 5, 6, 7, 8]\n8'
+try_example 2 'full every_tear\nfull every_tear\nmodular up_to(11)\nno code fits'
+try_example 3 '[3, 4, 5, 6, 7, 8]\n8'
