@@ -35,28 +35,32 @@ demo/main.stet keeps a log of rides on a simulated fob, through a cut-off write,
 
 The required guarantee is the least that you'll accept, and is `:every_tear` (the default) or `:up_to(missed_bits)`. If no code gives it, `plan` fails and says how many spare bits are needed. `spare_bits_needed(data_bits, required)` tells you that beforehand. A write that's cut off can miss most of its bits, so keep the default unless your hardware limits how many are missed.
 
-Asking for less doesn't get you a faster code. If you need speed, or data that's readable in place, use `Layout.modular(data_bits, spare_bits)`, and see that its `guarantee()` is enough.
+Asking for less doesn't get you a faster code. If you need speed, or data that's readable in place, use a full count if it fits. Otherwise use a modular count in all of the spare bits, and see that its `guarantee()` is enough. With no spare bits, no code fits.
 
 ```stet
 import local/berger { DataBits, Layout }
 
 // Returns none if no code fits.
 fn layout_in_place(data_bits: DataBits, spare_bits: Size) -> Layout? {
+  full_count = Layout.full(data_bits)
+  if full_count.check_bits <= spare_bits { return full_count }
+  if spare_bits == 0 { return none }
   Layout.modular(data_bits, spare_bits)
 }
 
 fn main() {
   for spare_bits in [40, 7, 5, 0] {
     if layout_in_place(120, spare_bits) is some(layout) {
-      Console.print("{layout.code} {layout.guarantee()}")  // full every_tear twice, modular up_to(11)
+      Console.print("{layout.code} {layout.guarantee()}")
     } else {
       Console.print("no code fits")
     }
   }
 }
 ```
+With 40 spare bits or 7, that's a full count. With 5, it's a modular count that catches up to 11 missed bits.
 
-**Records that are read with the wrong layout can decode as wrong data.** `plan` used to prefer a modular count to a balanced word, so some `:up_to` requests now get another layout than they did. If you have records stored under a modular plan, replace that call with `Layout.modular(data_bits, spare_bits)`, with the same numbers. For example, `plan(28, 3, :up_to(3))` used to store `12 34 7f 03` as `12 34 7f e3`. Today's plan labels that record whole, and decodes it as `e0 f2 06 04`.
+**Records that are read with the wrong layout can decode as wrong data.** If you have records stored under `Layout.modular`, keep that layout for them, even where a full count would fit. `plan` used to prefer a modular count to a balanced word, so some `:up_to` requests now get another layout than they did. If you have records stored under a modular plan, replace that call with `Layout.modular(data_bits, spare_bits)`, with the same numbers. For example, `plan(28, 3, :up_to(3))` used to store `12 34 7f 03` as `12 34 7f e3`. Today's plan labels that record whole, and decodes it as `e0 f2 06 04`.
 
 | A layout's call | What it does |
 |-|-|
@@ -151,8 +155,9 @@ For plans:
 - A plan is refused only if no layout that fits promises what was asked for, and `spare_bits_needed` is the fewest bits that aren't refused.
 - A balanced word is as short as one can be, unless a shorter one would have less than 0.1% of its patterns to spare.
 - A modular count couldn't promise one more bit, if the data is too long for a full count of that width. That's proved of the counts and their checks. Making a real record with such a tear is only tested, up to 18 check bits.
+- The example `layout_in_place` never panics. For any number of spare bits, it gives a full count if that fits, or else a modular count in all of them, or none if there are none.
 
-The main claims are in rules.stet. The rest are on the functions in berger.stet and planner.stet.
+The main claims are in rules.stet. The example's are in test/importer.sh, and the rest are on the functions in berger.stet and planner.stet.
 
 The log's proofs assume that a cut-off write may miss any of its bits, and that a cut-off erase may set any of its sector's bits but clears none. For a log of any shape, whose memory began all blank and has only been changed by its own appends, however many were cut off:
 - The memory is never refused.
