@@ -1,7 +1,7 @@
 # Notes
 
 ## Open questions
-Should the support desk see old entries that may have one missing after them? The ticket "Show the oldest entries until they're erased" asks for all of the next sector's readable entries, but that can break rule 8. Append 1 to 6 to three sectors of two slots, and cut off the erase of sector 0 so that it damages 2 and spares 1. The list would be 1, 3, 4, 5, 6. Rule 8 is kept, so it's 3, 4, 5, 6. A torn write of 2 leaves the very same bytes, so it hides 1 too, once the latest entry's sector is full. Showing 1 would take a looser rule 8, or a separate call.
+None.
 
 ## Rules that must always hold
 1. With a full count or a balanced word, a partly completed write to a blank record is labeled torn, however many bits it missed.
@@ -38,5 +38,5 @@ For a circular log in any memory:
 - A log needs two sectors, a slot in each, and slots with room for that record. If more than one of those is wrong, the first is reported. A log of more than 2^56 bytes is refused too, since no memory that's passed to it could be that long.
 - A slot is blank only if all of its bytes are ones. One that's neither blank nor a readable entry is skipped, and counts as used.
 - An append goes after the last used slot in the latest entry's sector. If there's no slot left there it starts the next sector, or the first if the log has no entries, and erases it unless it's all blank.
-- An entry stays in the log until it's erased, with one exception for rule 8. While the latest entry's sector has no slot left, the next sector only gives the entries that come after its last blank or unreadable slot, whatever damaged that slot.
+- An entry stays in the log until it's erased, with one exception for rule 8. While the latest entry's sector has no slot left, the next sector only gives the entries that come after its last blank or unreadable slot, whatever damaged that slot. No call lists the hidden ones, since a history with a hole would mislead the support desk more than a shorter one.
 - A write counts as finished if it cleared all of its bits, even if the dock never heard so.
