@@ -1,5 +1,5 @@
 // Takes large logs from the end of one lap into the next. An argument multiplies their sizes.
-import berger { CircularLog, plan }
+import berger { CircularLog, ForeignMemory, plan }
 
 fn entry_for(log: CircularLog, number: Size) -> List<u8> {
   var entry = List.filled(log.entry_size(), u8(0))
@@ -43,7 +43,11 @@ fn try_log(entry_bits: Size, slot_size: Size, slots_per_sector: Size, sectors: S
   if log.latest(memory) != entry_for(log, slots) { panic("{name}: the latest entry is wrong") }
 
   check_entries(name, log, memory, slots_per_sector, slots + 1)
-  Console.print("{name}: ok")
+
+  // The lap now changes a second time, in the very last slot.
+  memory[memory.size - slot_size..].copy_from(steps.bytes)
+  _ = log.latest(memory) catch ForeignMemory(_) { return Console.print("{name}: ok") }
+  panic("{name}: foreign memory was accepted")
 }
 
 fn main() {
