@@ -182,6 +182,7 @@ pub proof fn a_finished_append_becomes_the_latest(log: CircularLog, memory: [u8]
   }
 
   if log.append(memory, entry) returns steps {
+    // The memory was accepted, so it's in order, and a finished append keeps it so.
     only_rings_in_order_are_accepted(log.ring(memory))
     finished_append_is_latest(log, memory, entry, steps)
     only_rings_in_order_are_accepted(log.ring(log.written(memory, steps)))

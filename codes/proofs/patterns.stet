@@ -65,6 +65,7 @@ proof fn wallis_rises(half: Int, before: Int, after: Int) {
   require half >= 1, after * half == before * (4 * half - 2)
   claim square(after) * (4 * half + 1) >= 16 * square(before) * (4 * half - 3)
 
+  // Scaled by the square of `half`, the two sides differ by a square.
   prove square(after) * (4 * half + 1) * square(half)
     == 16 * square(before) * (4 * half - 3) * square(half) + 4 * square(before)
 }
@@ -107,6 +108,8 @@ proof fn short_word_has_room(data_bits: Int, extra: Int) {
 
     // Dividing by the powers of two takes the longest word's margin down to this word.
     mul_monotonic(word_count(word_bits + more), word_count(word_bits) * pow2(more), pow2(extra))
+
+    // Both sides now have those powers as a factor.
     cancel(8192 * pow2(data_bits), 8191 * word_count(word_bits), pow2(extra) * pow2(more))
   }
 }
@@ -128,6 +131,7 @@ proof fn wallis_falls(half: Int, before: Int, after: Int) {
   require half >= 21, after * half == before * (4 * half - 2)
   claim square(after) * (320 * half + 81) <= 16 * square(before) * (320 * half - 239)
 
+  // Scaled by the square of `half`, the sides differ by a term that's positive once `half` is 21.
   prove square(after) * (320 * half + 81) * square(half)
     == 16 * square(before) * (320 * half - 239) * square(half) - square(before) * (16 * half - 324)
 }

@@ -138,7 +138,6 @@ proof fn zero_keeps_room(interval: Interval) {
   first_bit_shares(zeros, ones)
   mul_monotonic(part.range * left, range * zeros, pow256(low_size))
   prove part.width() * left <= interval.width() * zeros
-  mul_monotonic(interval.width(), words, zeros)
   if low_size > 0 {
     usable = min_range - waste(ones)
     mul_monotonic(interval.width() * min_range, words * usable, zeros)

@@ -30,8 +30,6 @@ proof fn latest_is_where_laps_change(ring: Ring, latest: Int) {
 
 proof fn only_rings_in_order_are_accepted(ring: Ring) {
   claim ring.is_foreign() == not ring.is_in_order()
-
-  if ring.latest() is some(latest) { sector_is_in_ring(ring, latest) }
 }
 
 proof fn same_entries(a: [Content], b: [Content], start: Int, end: Int) {
