@@ -168,7 +168,7 @@ The log's proofs assume that a cut-off write may miss any of its bits, and that 
 - If no append was cut off, there's an entry for every slot that isn't blank.
 
 In any other memory that it accepts, the log may list entries that nobody wrote, leave out readable ones, or give an old one as the latest, with no warning. But these hold for any memory at all:
-- Every call refuses it as foreign just when the log's bit changes more than once, or within a sector, unless a size is wrong or the entry is too wide. Any refusal leaves the result buffer of `latest_into` or `append_into` as it was.
+- Listing, getting the latest and appending refuse it as foreign just when the log's bit changes more than once, or within a sector, unless a size is wrong or the entry is too wide. Any refusal leaves the result buffer of `latest_into` or `append_into` as it was.
 - If it's accepted, a finished append becomes the latest entry, and the memory is still accepted.
 - An append's bytes go to one slot, which is blank once any erase that it asked for is done.
 - `latest` is the last of `entries`.

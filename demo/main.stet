@@ -15,6 +15,8 @@ fn Ride.to_entry(self, number: u8) -> [u8; 4] {
 }
 
 fn Ride.from_entry(entry: [u8]) -> Ride {
+  require entry.size == 4
+
   bits = Int(entry.load_le32(0))
   Ride { dock: bits % (1 << field_bits), minutes: (bits >> field_bits) % (1 << field_bits) }
 }

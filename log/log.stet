@@ -4,7 +4,8 @@
 // memory. So the memory has this lap's entries and then the last lap's, and the latest entry is the
 // one before the lap changes. A cut-off write or erase can't make an entry or change one, since
 // both leave ones where a record has zeros, and every tear is caught.
-// Memory whose laps are in any other order is refused, since an append could be lost in it.
+// The lap only changes once, and between sectors. Other memory is refused, as it could lose an
+// append.
 
 part of berger
 
