@@ -35,7 +35,7 @@ demo/main.stet keeps a log of rides on a simulated fob, through a cut-off write,
 
 The required guarantee is the least that you'll accept, and is `:every_tear` (the default) or `:up_to(missed_bits)`. If no code gives it, `plan` fails and says how many spare bits are needed. `spare_bits_needed(data_bits, required)` tells you that beforehand. A write that's cut off can miss most of its bits, so keep the default unless your hardware limits how many are missed.
 
-Asking for less doesn't get you a faster code. If you need speed, or data that's readable in place, use a full count if it fits. Otherwise use a modular count in all of the spare bits, and see that its `guarantee()` is enough. With no spare bits, no code fits.
+Asking for less doesn't get you a faster code. If you need speed, or data that's readable in place, use a full count if it fits. Otherwise use a modular count in all of the spare bits, and see that its `guarantee()` is enough. With no spare bits, no code fits, even for `:up_to(0)`, since data that's all ones would look blank.
 
 ```stet
 import local/berger { DataBits, Layout }
@@ -76,7 +76,7 @@ Data is little-endian, and any unused high bits of its last byte must be zeros. 
 
 ## What the guarantees assume
 - The record is written to blank memory. Erase a torn one before you write other data over it, or two unfinished writes may add up to a whole record that nobody wrote.
-- A record has its last byte to itself. If other data clears a bit of its padding, it's labeled torn.
+- A record has its last byte to itself, even the bits that you didn't offer as spare. Its padding stays ones, and it's labeled torn if other data clears any of that.
 - The reader uses the writer's layout, which isn't stored in the record.
 - Wrong bits all lean one way. These codes aren't a checksum against noise, or a defense against tampering.
 

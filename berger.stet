@@ -17,7 +17,8 @@ import ./codes/balanced
 import ./codes/bits
 import ./codes/modular
 
-// 8 GiB, far beyond the memories that these codes are for.
+// 8 GiB, which is as far as the balanced coder's rounding is known to be safe, and far beyond the
+// memories that these codes are for.
 pub const max_data_bits = 1 << 36
 
 // The width of a full count of the largest record.
