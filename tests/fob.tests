@@ -22,13 +22,16 @@ pub fn Fob.steps_for(self, number: Int) -> AppendSteps {
 // Appends a number, and returns the sector that was erased and the offset that was written at.
 pub fn Fob.append(edit self, number: Int) -> (Int?, Int) {
   steps = @steps_for(number)
-  @take_steps(steps, steps.bytes)
+  @take_steps(steps)
+  (steps.erase_sector, steps.offset)
 }
 
-// The same, but the write misses one bit.
+// Like append, but the write misses one bit.
 pub fn Fob.append_torn(edit self, number: Int) -> (Int?, Int) {
   steps = @steps_for(number)
-  @take_steps(steps, with_missed(steps.bytes, zero_positions(steps.bytes)[..1]))
+  torn = with_missed(steps.bytes, zero_positions(steps.bytes)[..1])
+  @take_steps(AppendSteps { ..steps, bytes: torn })
+  (steps.erase_sector, steps.offset)
 }
 
 pub fn Fob.append_up_to(edit self, last: Int) {
@@ -53,17 +56,23 @@ pub fn Fob.expect_refused(self) {
   expect (latest + bytes).all(byte => byte == 7)
 }
 
-fn Fob.take_steps(edit self, steps: AppendSteps, written: [u8]) -> (Int?, Int) {
-  if steps.erase_sector is some(sector) {
-    @memory[sector * @log.sector_size()..(sector + 1) * @log.sector_size()].fill(0xff)
-  }
+pub fn Fob.take_steps(edit self, steps: AppendSteps) {
+  if steps.erase_sector is some(sector) { @erase(sector) }
+  @write(steps.offset, steps.bytes)
+}
 
-  for i, byte in written {
-    expect @memory[steps.offset + i] == 0xff
-    @memory[steps.offset + i] = byte
-  }
+// The bytes that one erase sets.
+pub fn Fob.sector(self, sector: Size) -> edit [u8] {
+  @memory[sector * @log.sector_size()..(sector + 1) * @log.sector_size()]
+}
 
-  (steps.erase_sector, steps.offset)
+pub fn Fob.erase(edit self, sector: Size) { @sector(sector).fill(0xff) }
+
+// Writes one slot, which has to be blank.
+pub fn Fob.write(edit self, offset: Size, bytes: [u8]) {
+  edit slot = @memory[offset..offset + @log.slot_size()]
+  expect slot == blank(bytes.size)
+  slot.copy_from(bytes)
 }
 
 fn number_in(entry: [u8]) -> Int { Int(entry.load_le64_padded()) }

@@ -1,6 +1,6 @@
 // Pulls the fob away during erases and writes, and compares the log with a model.
 
-import berger { CircularLog }
+import berger { AppendSteps }
 import random
 import ./fob { Fob }
 import ./helpers { blank, random_data, to_bits, with_missed, zero_positions }
@@ -59,16 +59,16 @@ fn Model.entries(self) -> List<List<u8>> {
   entries
 }
 
-data Dock { log: CircularLog, memory: List<u8>, model: Model, finished: List<List<u8>> = [] }
+data Dock { fob: Fob, model: Model, finished: List<List<u8>> = [] }
 
-fn Shape.log(self) -> CircularLog {
+fn Shape.blank_fob(self) -> Fob {
   slot_size = (@entry_bits + 1 + berger.spare_bits_needed(@entry_bits + 1)).ceil_div(8)
-  CircularLog.new(@entry_bits, slot_size + @spare_bytes, @slots, @sectors)
+  Fob.new(@entry_bits, slot_size + @spare_bytes, @slots, @sectors)
 }
 
 fn Dock.new(shape: Shape) -> Dock {
   model = Model { slots: shape.slots, sectors: List.filled(shape.sectors, ModelSector {}) }
-  Dock { log: shape.log(), memory: blank(shape.log().memory_size()), model }
+  Dock { fob: shape.blank_fob(), model }
 }
 
 // Sets some of the zeros, which may be none or all of them: one bit, a run of them, or a
@@ -87,29 +87,13 @@ fn with_some_ones(bytes: [u8], edit rng: random.Rng) -> List<u8> {
 }
 
 fn Dock.append(edit self, entry: List<u8>, pull: Pull, edit rng: random.Rng) {
-  steps = @log.append(@memory, entry)
-  (sector, slot) = @model.next_slot()
-  (start, end) = (sector * @log.sector_size(), (sector + 1) * @log.sector_size())
-  needs_erase = slot == 0 and @memory[start..end] != blank(end - start)
-  expect steps.erase_sector == if needs_erase { sector } else { none }
-  expect steps.offset == start + slot * @log.slot_size()
-
-  if needs_erase {
-    half_erased = with_some_ones(@memory[start..end], edit rng)
-    erased = if pull is :during_erase { half_erased } else { blank(end - start) }
-    for at, byte in erased {
-      if byte != @memory[start + at] { @model.damage(sector, at / @log.slot_size()) }
-    }
-
-    @memory[start..end].copy_from(erased)
-  }
-
+  steps = @fob.log.append(@fob.memory, entry)
+  @expect_models_placement(steps)
+  if steps.erase_sector is some(sector) { @erase(sector, pull, edit rng) }
   if pull is :during_erase | :before_write { return }
 
   written = if pull is :during_write { with_some_ones(steps.bytes, edit rng) } else { steps.bytes }
-  edit target = @memory[steps.offset..steps.offset + @log.slot_size()]
-  expect target == blank(target.size)
-  target.copy_from(written)
+  @fob.write(steps.offset, written)
   if written == steps.bytes {
     @model.write(entry)
     @finished.push(entry)
@@ -118,11 +102,34 @@ fn Dock.append(edit self, entry: List<u8>, pull: Pull, edit rng: random.Rng) {
   }
 }
 
+// Erases all or some of a sector, and tells the model which slots that changed.
+fn Dock.erase(edit self, sector: Size, pull: Pull, edit rng: random.Rng) {
+  before = copy @fob.sector(sector)
+  if pull is :during_erase {
+    @fob.sector(sector).copy_from(with_some_ones(before, edit rng))
+  } else {
+    @fob.erase(sector)
+  }
+
+  for at, byte in @fob.sector(sector) {
+    if byte != before[at] { @model.damage(sector, at / @fob.log.slot_size()) }
+  }
+}
+
+fn Dock.expect_models_placement(self, steps: AppendSteps) {
+  log = @fob.log
+  (sector, slot) = @model.next_slot()
+  needs_erase = slot == 0 and @fob.sector(sector) != blank(log.sector_size())
+  expect steps.erase_sector == if needs_erase { sector } else { none }
+  expect steps.offset == sector * log.sector_size() + slot * log.slot_size()
+}
+
 fn Dock.expect_promises(self) {
-  entries = @log.entries(@memory)
+  Fob { log, memory, .. } = @fob
+  entries = log.entries(memory)
   expect entries == @model.entries()
   expect @finished.ends_with(entries)
-  expect @log.latest(@memory) == @finished.last()
+  expect log.latest(memory) == @finished.last()
 }
 
 test "the log agrees with its model, however the fob is pulled" (shape: Shape, seed: u32) {
@@ -141,8 +148,9 @@ test "a fob that's never pulled away gives an entry for every slot that isn't bl
   var dock = Dock.new(shape), rng = random.new(1)
   for number in 0..3 * shape.slots * shape.sectors {
     dock.append(random_data(shape.entry_bits, u32(number)), :after_append, edit rng)
-    used = dock.memory.chunks(dock.log.slot_size()).filter(slot => slot != blank(slot.size)).size
-    expect dock.log.entries(dock.memory) == dock.finished.last_items(used)
+    Fob { log, memory, .. } = dock.fob
+    used = memory.chunks(log.slot_size()).filter(slot => slot != blank(slot.size)).size
+    expect log.entries(memory) == dock.finished.last_items(used)
   }
 }
 
@@ -165,13 +173,14 @@ test "a small log survives every short series of pulls, from each point in its f
 
 // Memory whose slots are blank, random bytes, or entries from either lap, in any order.
 fn jumbled_memory(shape: Shape, seed: u32) -> List<u8> {
-  log = shape.log()
-  var dock = Dock.new(shape), rng = random.new(seed), slots = [blank(log.slot_size())].list()
+  var fob = shape.blank_fob(), rng = random.new(seed)
+  log = fob.log
+  var slots = [blank(log.slot_size())].list()
   for number in 0..2 * shape.slots * shape.sectors {
-    entry = random_data(shape.entry_bits, u32(number))
-    slots.push(log.append(dock.memory, entry).bytes)
+    steps = log.append(fob.memory, random_data(shape.entry_bits, u32(number)))
+    slots.push(steps.bytes)
     slots.push(if number % 2 == 0 { slots[0] } else { random_data(8 * log.slot_size(), seed) })
-    dock.append(entry, :after_append, edit rng)
+    fob.take_steps(steps)
   }
 
   var memory = List<u8>()
@@ -181,7 +190,7 @@ fn jumbled_memory(shape: Shape, seed: u32) -> List<u8> {
 
 // The model of a refusal, which reads each slot as a plain record.
 fn Shape.is_foreign(self, memory: [u8]) -> Bool {
-  slot_size = @log().slot_size()
+  slot_size = @blank_fob().log.slot_size()
   layout = berger.plan(@entry_bits + 1, 8 * slot_size - @entry_bits - 1)
   var readable = List<(Int, Bool)>()
   for at, slot in memory.chunks(slot_size).list() {
@@ -196,22 +205,13 @@ fn Shape.is_foreign(self, memory: [u8]) -> Bool {
 
 // Other writers void the promises about the history, but not these.
 fn Shape.expect_refused_or_usable(self, take memory: List<u8>, entry: List<u8>) {
-  log = @log()
-  if @is_foreign(memory) {
-    return Fob { log, entry_bits: @entry_bits, memory }.expect_refused()
-  }
+  var fob = Fob { ..@blank_fob(), memory }
+  if @is_foreign(fob.memory) { return fob.expect_refused() }
 
-  expect log.latest(memory) == log.entries(memory).last()
-
-  steps = log.append(memory, entry)
-  if steps.erase_sector is some(sector) {
-    memory[sector * log.sector_size()..(sector + 1) * log.sector_size()].fill(0xff)
-  }
-
-  edit target = memory[steps.offset..steps.offset + log.slot_size()]
-  expect target == blank(target.size)
-  target.copy_from(steps.bytes)
-  expect log.latest(memory) == entry
+  log = fob.log
+  expect log.latest(fob.memory) == log.entries(fob.memory).last()
+  fob.take_steps(log.append(fob.memory, entry))
+  expect log.latest(fob.memory) == entry
 }
 
 test "in any memory that isn't refused, a finished append becomes the latest" (
