@@ -2,7 +2,10 @@
 
 import berger { DataTooWide, ForeignMemory, WrongSize }
 import codec
+import random
 import ./fob { Fob }
+import ./helpers { blank, random_data, to_bits }
+import ./shape { Shape }
 
 fn from_hex(hex: Str) -> List<u8> {
   codec.from_hex(hex.replace(" ", "")) else panic("that isn't hex")
@@ -63,4 +66,65 @@ test "foreign memory that looks like a log lists entries that nobody wrote" {
   expect fob.entries() == List.filled(6, 92_618_761)
   expect fob.append(1) == (0, 0)
   expect fob.entries() == List.filled(4, 92_618_761) + [1]
+}
+
+// Memory whose slots are blank, random bytes, or entries from either lap, in any order.
+fn jumbled_memory(shape: Shape, seed: u32) -> List<u8> {
+  var fob = shape.blank_fob(), rng = random.new(seed)
+  log = fob.log
+  var slots = [blank(log.slot_size())].list()
+  for number in 0..2 * shape.slots * shape.sectors {
+    steps = log.append(fob.memory, random_data(shape.entry_bits, u32(number)))
+    slots.push(steps.bytes)
+    slots.push(if number % 2 == 0 { slots[0] } else { random_data(8 * log.slot_size(), seed) })
+    fob.take_steps(steps)
+  }
+
+  var memory = List<u8>()
+  while memory.size < log.memory_size() { memory.extend(slots[rng.below(slots.size)]) }
+  memory
+}
+
+// The model of a refusal, which reads each slot as a plain record.
+fn Shape.is_foreign(self, memory: [u8]) -> Bool {
+  slot_size = @blank_fob().log.slot_size()
+  layout = berger.plan(@entry_bits + 1, 8 * slot_size - @entry_bits - 1)
+  var readable = List<(Int, Bool)>()
+  for at, slot in memory.chunks(slot_size).list() {
+    if slot[layout.record_size()..].any(byte => byte != 0xff) { continue }
+    data = layout.decode(slot[..layout.record_size()]) catch _ { continue }
+    readable.push((at / @slots, to_bits(data)[@entry_bits]))
+  }
+
+  readable.chunks_by(((_, bit)) => bit).size > 2
+    or readable.any(((sector, bit)) => readable.has((sector, not bit)))
+}
+
+// Other writers void the promises about the history, but not these.
+fn Shape.expect_refused_or_usable(self, take memory: List<u8>, entry: List<u8>) {
+  var fob = Fob { ..@blank_fob(), memory }
+  if @is_foreign(fob.memory) { return fob.expect_refused() }
+
+  log = fob.log
+  expect log.latest(fob.memory) == log.entries(fob.memory).last()
+  fob.take_steps(log.append(fob.memory, entry))
+  expect log.latest(fob.memory) == entry
+}
+
+test "in any memory that isn't refused, a finished append becomes the latest" (
+  shape: Shape,
+  seed: u32,
+) {
+  shape.expect_refused_or_usable(jumbled_memory(shape, seed), random_data(shape.entry_bits, seed))
+}
+
+test "so it does in every small memory of blank slots, torn ones and entries from either lap" {
+  (slots, sectors) = each([(1, 4), (2, 2), (2, 3), (3, 2)])
+  shape = Shape { entry_bits: 28, spare_bytes: 0, slots, sectors }
+  kinds: [u32; 4] = [0xffff_ffff, 0x0180_fbff, 0x0080_fbff, 0x0100_fffd]
+  for choices in 0..4.pow(slots * sectors) {
+    var memory = List<u8>()
+    for slot in 0..slots * sectors { memory.put_be32(kinds[(choices >> (2 * slot)) & 3]) }
+    shape.expect_refused_or_usable(memory, [9, 0, 0, 0])
+  }
 }
