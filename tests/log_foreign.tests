@@ -118,13 +118,31 @@ test "in any memory that isn't refused, a finished append becomes the latest" (
   shape.expect_refused_or_usable(jumbled_memory(shape, seed), random_data(shape.entry_bits, seed))
 }
 
-test "so it does in every small memory of blank slots, torn ones and entries from either lap" {
+// What a 4-byte slot can hold. The torn one is the entry from the even lap, with bit 0 missed.
+table SlotKind | hex: Str {
+  blank        | "ffffffff"
+  torn         | "0180fbff"
+  even_lap     | "0080fbff"
+  odd_lap      | "0100fffd"
+}
+
+test "each kind of slot holds what the log would leave there" {
+  var fob = Fob.new(), torn_fob = Fob.new()
+  expect fob.memory[..4] == from_hex(SlotKind.blank.hex)
+  expect fob.steps_for(1).bytes == from_hex(SlotKind.even_lap.hex)
+  fob.append_up_to(6)
+  expect fob.steps_for(7).bytes == from_hex(SlotKind.odd_lap.hex)
+  _ = torn_fob.append_torn(1)
+  expect torn_fob.memory[..4] == from_hex(SlotKind.torn.hex)
+}
+
+test "every small memory is refused as foreign, or a finished append becomes its latest entry" {
   (slots, sectors) = each([(1, 4), (2, 2), (2, 3), (3, 2)])
   shape = Shape { entry_bits: 28, spare_bytes: 0, slots, sectors }
-  kinds: [u32; 4] = [0xffff_ffff, 0x0180_fbff, 0x0080_fbff, 0x0100_fffd]
+  kinds = SlotKind.all.map(kind => from_hex(kind.hex))
   for choices in 0..4.pow(slots * sectors) {
     var memory = List<u8>()
-    for slot in 0..slots * sectors { memory.put_be32(kinds[(choices >> (2 * slot)) & 3]) }
+    for slot in 0..slots * sectors { memory.extend(kinds[(choices >> (2 * slot)) & 3]) }
     shape.expect_refused_or_usable(memory, [9, 0, 0, 0])
   }
 }

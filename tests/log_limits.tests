@@ -9,7 +9,7 @@ test "a wipe that's cut off can read as a good log, with an old latest entry" {
   expect fob.latest() == 6 and fob.entries() == [3, 4, 5, 6]
 }
 
-test "so can a read that's cut off" {
+test "a read that's cut off can look like a good log, with an old latest entry" {
   var fob = Fob.new()
   fob.append_up_to(5)
   fob.memory[4..].fill(0xff)

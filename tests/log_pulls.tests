@@ -6,7 +6,10 @@ import ./fob { Fob }
 import ./helpers { blank, random_data, with_missed, zero_positions }
 import ./shape { Shape }
 
-type Pull = after_append | during_erase | before_write | during_write
+type Pull = during_erase | before_write | during_write
+
+// The ways that an append can go. With no pull, it finishes.
+const pulls_or_none: [Pull?; 4] = [none, :during_erase, :before_write, :during_write]
 
 // The model is told what happened, and never reads the memory. A used slot is none if its write was
 // torn, or an erase has reached it.
@@ -70,13 +73,13 @@ fn with_some_ones(bytes: [u8], edit rng: random.Rng) -> List<u8> {
   with_missed(bytes, missed)
 }
 
-fn Dock.append(edit self, entry: List<u8>, pull: Pull, edit rng: random.Rng) {
+fn Dock.append(edit self, entry: List<u8>, pull: Pull?, edit rng: random.Rng) {
   steps = @fob.log.append(@fob.memory, entry)
   @expect_models_placement(steps)
   if steps.erase_sector is some(sector) { @erase(sector, pull, edit rng) }
-  if pull is :during_erase | :before_write { return }
+  if pull is some(:during_erase | :before_write) { return }
 
-  written = if pull is :during_write { with_some_ones(steps.bytes, edit rng) } else { steps.bytes }
+  written = if pull == :during_write { with_some_ones(steps.bytes, edit rng) } else { steps.bytes }
   @fob.write(steps.offset, written)
   if written == steps.bytes {
     @model.write(entry)
@@ -87,9 +90,9 @@ fn Dock.append(edit self, entry: List<u8>, pull: Pull, edit rng: random.Rng) {
 }
 
 // Erases all or some of a sector, and tells the model which slots that changed.
-fn Dock.erase(edit self, sector: Size, pull: Pull, edit rng: random.Rng) {
+fn Dock.erase(edit self, sector: Size, pull: Pull?, edit rng: random.Rng) {
   before = copy @fob.sector(sector)
-  if pull is :during_erase {
+  if pull == :during_erase {
     @fob.sector(sector).copy_from(with_some_ones(before, edit rng))
   } else {
     @fob.erase(sector)
@@ -120,7 +123,7 @@ test "the log agrees with its model, however the fob is pulled" (shape: Shape, s
   var dock = Dock.new(shape), rng = random.new(seed)
   pulls_in_eight = rng.below(8)
   for _ in 0..80 {
-    pull = if rng.below(8) < pulls_in_eight { Pull.all[1 + rng.below(3)] } else { :after_append }
+    pull = if rng.below(8) < pulls_in_eight { rng.choice(Pull.all) } else { none }
     dock.append(random_data(shape.entry_bits, u32(rng.below(1000))), pull, edit rng)
     dock.expect_promises()
   }
@@ -131,7 +134,7 @@ test "a fob that's never pulled away gives an entry for every slot that isn't bl
 ) {
   var dock = Dock.new(shape), rng = random.new(1)
   for number in 0..3 * shape.slots * shape.sectors {
-    dock.append(random_data(shape.entry_bits, u32(number)), :after_append, edit rng)
+    dock.append(random_data(shape.entry_bits, u32(number)), none, edit rng)
     Fob { log, memory, .. } = dock.fob
     used = memory.chunks(log.slot_size()).filter(slot => slot != blank(slot.size)).size
     expect log.entries(memory) == dock.finished.last_items(used)
@@ -146,11 +149,11 @@ test "a small log survives every short series of pulls, from each point in its f
     for series in 0..4.pow(4) {
       var dock = copy start
       for turn in 0..4 {
-        dock.append([u8(100 + turn)], Pull.all[(series >> (2 * turn)) & 3], edit rng)
+        dock.append([u8(100 + turn)], pulls_or_none[(series >> (2 * turn)) & 3], edit rng)
         dock.expect_promises()
       }
     }
 
-    start.append([u8(number)], :after_append, edit rng)
+    start.append([u8(number)], none, edit rng)
   }
 }
