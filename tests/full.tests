@@ -50,6 +50,20 @@ test "data that's all ones isn't mistaken for blank memory" {
   expect layout.check(blank(layout.record_size())) == :blank
 }
 
+// The README warns of this.
+test "two unfinished writes with no erase between can add up to a record that nobody wrote" {
+  layout = Layout.full(8)
+  expect layout.encode([0x0f]) == [0x0f, 0xf4] and layout.encode([0xf0]) == [0xf0, 0xf4]
+
+  first = [u8(0x3f), 0xf4]
+  second = [u8(0xfc), 0xf4]
+  expect layout.check(first) == :torn and layout.check(second) == :torn
+
+  both = [first[0] & second[0], first[1] & second[1]]
+  expect both == [0x3c, 0xf4]
+  expect layout.check(both) == :whole and layout.decode(both) == [0x3c]
+}
+
 test "only a whole record can be decoded" {
   layout = Layout.full(8)
   expect layout.decode([0xff, 0xff]) fails Unreadable.blank

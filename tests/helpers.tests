@@ -1,5 +1,6 @@
 // Plain bit-by-bit tools for the tests. They share no code with the package.
 
+import codec
 import random
 
 pub fn to_bits(bytes: [u8]) -> List<Bool> {
@@ -30,6 +31,11 @@ pub fn random_data(data_bits: Size, seed: u32) -> List<u8> {
   var rng = random.new(seed)
   eighths = rng.below(9)
   to_bytes(List.filled_by(data_bits, _ => rng.below(8) < eighths), false)
+}
+
+// Spaces are ignored, so that they can set slots apart.
+pub fn from_hex(hex: Str) -> List<u8> {
+  codec.from_hex(hex.replace(" ", "")) else panic("that isn't hex")
 }
 
 pub fn blank(size: Size) -> List<u8> { List.filled(size, u8(0xff)) }

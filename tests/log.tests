@@ -1,7 +1,7 @@
-import berger { CircularLog, DataTooWide, Placement, WrongSize, plan }
+import berger { AppendSteps, CircularLog, DataTooWide, Placement, WrongSize, plan }
 import tasks
 import ./fob { Fob }
-import ./helpers { blank, random_data, to_bits, to_bytes, with_missed, zero_positions }
+import ./helpers { blank, from_hex, random_data, to_bits, to_bytes, with_missed, zero_positions }
 
 test "appends fill the slots in order, and then erase the first sector" {
   var fob = Fob.new()
@@ -125,6 +125,18 @@ test "two sectors of one slot take turns" {
   }
 }
 
+test "an entry of no bits is still an entry" {
+  var fob = Fob.new(entry_bits: 0, slot_size: 1, slots_per_sector: 1, sectors: 2)
+  turns: [(Size?, Size, Str, Size); 3] = [(none, 0, "fe", 1), (none, 1, "fe", 2), (0, 0, "fd", 2)]
+  for (erase_sector, offset, hex, listed) in turns {
+    steps = fob.log.append(fob.memory, [])
+    expect steps == AppendSteps { erase_sector, offset, bytes: from_hex(hex) }
+    fob.take_steps(steps)
+    expect fob.log.entries(fob.memory) == List.filled(listed, List<u8>())
+    expect fob.log.latest(fob.memory) is some(entry) and entry.is_empty()
+  }
+}
+
 test "a word that stands for no data is skipped, and so is cleared padding" {
   (entry_bits, damage) = each([(28, [u8(0), 0, 0xff, 0xff]), (8, [0xff, 0xff, 0xff, 0xfe])])
   var fob = Fob.new(entry_bits)
@@ -175,6 +187,15 @@ test "an entry that's too wide or the wrong size is refused, and so is memory of
   expect log.append(blank(actual), [1, 0, 0, 0]) fails WrongSize { expected: 24, actual }
   expect log.entries(blank(actual)) fails WrongSize { expected: 24, actual }
   expect log.latest(blank(actual)) fails WrongSize { expected: 24, actual }
+}
+
+test "memory of the wrong size is reported before an entry that's too wide" {
+  _ = CircularLog.new(28, 4, 2, 3).append(blank(23), u32(1 << 28).le_bytes()) catch refusal {
+    expect "{refusal}" == "expected 24 bytes, but got 23"
+    return
+  }
+
+  panic("the append was accepted")
 }
 
 test "a few bytes are refused without making room for a huge slot" {

@@ -1,15 +1,10 @@
 // Memory that the log didn't write.
 
 import berger { DataTooWide, ForeignMemory, WrongSize }
-import codec
 import random
 import ./fob { Fob }
-import ./helpers { blank, random_data, to_bits }
+import ./helpers { blank, from_hex, random_data, to_bits }
 import ./shape { Shape }
-
-fn from_hex(hex: Str) -> List<u8> {
-  codec.from_hex(hex.replace(" ", "")) else panic("that isn't hex")
-}
 
 fn fob_holding(hex: Str) -> Fob { Fob { ..Fob.new(), memory: from_hex(hex) } }
 

@@ -46,3 +46,15 @@ test "a refusal says what's wrong" {
   expect "{SlotTooSmall { needed: 5, available: 4 }}" == "a slot needs 5 bytes, but has 4"
   expect "{BadGeometry.too_few_sectors}" == "a log needs at least two sectors"
 }
+
+fn refusal_of(slot_size: Size, slots_per_sector: Size, sectors: Size) -> Text? {
+  _ = CircularLog.new(28, slot_size, slots_per_sector, sectors) catch refusal { return "{refusal}" }
+  none
+}
+
+test "setting up reports the first thing that's wrong" {
+  expect refusal_of(3, 0, 1) == "a log needs at least two sectors"
+  expect refusal_of(3, 0, 2) == "a sector needs at least one slot"
+  expect refusal_of(3, 1 << 56, 1 << 56) == "a slot needs 4 bytes, but has 3"
+  expect refusal_of(4, 1 << 56, 1 << 56) == "the log is larger than any memory can be"
+}

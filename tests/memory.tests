@@ -91,3 +91,22 @@ test "of all that a short memory can hold, only what encode makes is decoded" {
 
   expect decoded == 1 << layout.data_bits
 }
+
+fn refusal_to_encode(layout: Layout, data: [u8]) -> Text? {
+  _ = layout.encode(data) catch refusal { return "{refusal}" }
+  none
+}
+
+fn refusal_to_decode(layout: Layout, record: [u8]) -> Text? {
+  _ = layout.decode(record) catch refusal { return "{refusal}" }
+  none
+}
+
+test "a refusal to encode or decode says what's wrong" {
+  expect refusal_to_encode(Layout.full(1), [0x02]) == "the data doesn't fit in 1 bit"
+  expect refusal_to_encode(Layout.full(1), []) == "expected 1 byte, but got 0"
+  expect refusal_to_decode(Layout.full(8), [0xff, 0xff]) == "the record is blank"
+  expect refusal_to_decode(Layout.full(8), [0x25, 0xff]) == "the record is torn"
+  expect refusal_to_decode(Layout.balanced(2), [0xfc])
+    == "the record is a balanced word that stands for no data"
+}
