@@ -153,7 +153,7 @@ spec fn Ring.entries(self) -> [List<u8>] {
 // All of the readable entries, starting with the next sector's.
 spec fn Ring.stored_entries(self) -> [List<u8>] {
   latest = @latest() else return []
-  @entries_round(@next_sector(latest), latest)
+  @entries_round(@next_sector_start(latest), latest)
 }
 
 // The same, without the next sector's once the latest entry's is full. No erase can have begun on
@@ -161,14 +161,14 @@ spec fn Ring.stored_entries(self) -> [List<u8>] {
 spec fn Ring.safe_entries(self) -> [List<u8>] {
   latest = @latest() else return []
   @entries_round(
-    @next_sector(latest) + if @is_full(latest) { @slots_per_sector } else { 0 },
+    @next_sector_start(latest) + if @is_latest_sector_full(latest) { @slots_per_sector } else { 0 },
     latest,
   )
 }
 
 // Whether the sector after this slot's has an entry, and then a slot that has none.
 spec fn Ring.has_gap_in_next_sector(self, slot: Int) -> Bool {
-  start = @next_sector(slot)
+  start = @next_sector_start(slot)
   end = start + @slots_per_sector
   0 <= start and end <= @slots.size and any gap in start..end {
     @slots[gap].lap is none and any earlier in start..gap { @slots[earlier].lap is not none }
@@ -176,12 +176,12 @@ spec fn Ring.has_gap_in_next_sector(self, slot: Int) -> Bool {
 }
 
 // The first slot of the sector after this slot's.
-spec fn Ring.next_sector(self, slot: Int) -> Int {
+spec fn Ring.next_sector_start(self, slot: Int) -> Int {
   if @sector_end(slot) < @slots.size { @sector_end(slot) } else { 0 }
 }
 
 // Whether the latest entry's sector has no slot left.
-spec fn Ring.is_full(self, latest: Int) -> Bool {
+spec fn Ring.is_latest_sector_full(self, latest: Int) -> Bool {
   require 0 <= latest < @slots.size
 
   @after_used(latest) == @sector_end(latest)
@@ -203,8 +203,12 @@ spec fn Ring.after_last_gap(self, start: Int, end: Int) -> Int {
 spec fn Ring.oldest(self, latest: Int) -> Int {
   require 0 <= latest < @slots.size
 
-  start = @next_sector(latest)
-  if @is_full(latest) { @after_last_gap(start, start + @slots_per_sector) } else { start }
+  start = @next_sector_start(latest)
+  if @is_latest_sector_full(latest) {
+    @after_last_gap(start, start + @slots_per_sector)
+  } else {
+    start
+  }
 }
 
 // The entries from one slot up to and including another, going round the end if need be.

@@ -145,8 +145,9 @@ pub proof fn only_a_gap_in_the_next_sector_hides_entries(log: CircularLog, memor
   require memory.size == log.memory_size()
 
   spec ring = log.ring(memory)
-  spec could_have_hole =
-    ring.latest() is some(latest) and ring.is_full(latest) and ring.has_gap_in_next_sector(latest)
+  spec could_have_hole = ring.latest() is some(latest)
+    and ring.is_latest_sector_full(latest)
+    and ring.has_gap_in_next_sector(latest)
   claim if log.entries(memory) returns entries {
     is_end_of(ring.safe_entries(), entries)
       and (could_have_hole or entries == ring.stored_entries())

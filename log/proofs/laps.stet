@@ -61,10 +61,10 @@ proof fn no_entries(slots: [Content], start: Int, end: Int) {
 // Starting further into the next sector leaves out just the entries that were passed over.
 proof fn later_start_drops_oldest(ring: Ring, latest: Int, first: Int, later: Int) {
   require 0 <= latest < ring.slots.size
-  require ring.next_sector(latest)
+  require ring.next_sector_start(latest)
     <= first
     <= later
-    <= ring.next_sector(latest) + ring.slots_per_sector
+    <= ring.next_sector_start(latest) + ring.slots_per_sector
   claim ring.entries_round(first, latest)
     == entries_in(ring.slots, first, later) + ring.entries_round(later, latest)
 
@@ -89,11 +89,11 @@ proof fn same_entries_round(a: Ring, b: Ring, first: Int, last: Int) {
 proof fn entries_by_latest(ring: Ring, latest: Int) {
   require ring.latest() == latest
 
-  spec start = ring.next_sector(latest)
+  spec start = ring.next_sector_start(latest)
   spec end = start + ring.slots_per_sector
   claim ring.entries() == ring.entries_round(ring.oldest(latest), latest)
   claim 0 <= start <= ring.oldest(latest) <= end <= ring.slots.size
-  claim ring.is_full(latest) == not ring.slots[ring.sector_end(latest) - 1].is_blank
+  claim ring.is_latest_sector_full(latest) == not ring.slots[ring.sector_end(latest) - 1].is_blank
 
   sector_is_in_ring(ring, latest)
 }
@@ -102,11 +102,11 @@ proof fn listed_entries_are_stored(ring: Ring, latest: Int) {
   require ring.latest() == latest
   claim is_end_of(ring.entries(), ring.stored_entries())
   claim is_end_of(ring.safe_entries(), ring.entries())
-  claim if not (ring.is_full(latest) and ring.has_gap_in_next_sector(latest)) {
+  claim if not (ring.is_latest_sector_full(latest) and ring.has_gap_in_next_sector(latest)) {
     ring.entries() == ring.stored_entries()
   }
 
-  start = ring.next_sector(latest)
+  start = ring.next_sector_start(latest)
   oldest = ring.oldest(latest)
   entries_by_latest(ring, latest)
   later_start_drops_oldest(ring, latest, start, oldest)
@@ -173,7 +173,7 @@ proof fn torn_write_adds_nothing(before: Ring, after: Ring) {
     latest_is_where_laps_change(after, latest)
     entries_by_latest(before, latest)
     entries_by_latest(after, latest)
-    same_entries_round(before, after, before.next_sector(latest), latest)
+    same_entries_round(before, after, before.next_sector_start(latest), latest)
     listed_entries_are_stored(before, latest)
     listed_entries_are_stored(after, latest)
     prove before.entries() == before.stored_entries()
@@ -201,7 +201,7 @@ proof fn written_entry_is_last(before: Ring, after: Ring) {
 
   require before.is_in_order(), before.is_written_as(after), after.slots[next].lap is not none
 
-  claim after.entries_round(after.next_sector(next), next)
+  claim after.entries_round(after.next_sector_start(next), next)
     == before.entries() + [after.slots[next].entry]
 
   same_entries(before.slots, after.slots, 0, next)
