@@ -108,23 +108,7 @@ pub fn CircularLog.entries(self, memory: [u8]) -> List<List<u8>> fails WrongSize
   latest = @find_latest(memory, edit scratch) else return []
 
   proof unfold @ring(memory).entries()
-  proof sector_is_in_ring(@ring(memory), latest.slot)
-
-  sector = latest.slot / @slots_per_sector
-  next_sector = if sector + 1 < @sectors { sector + 1 } else { 0 }
-
-  // Once a sector is full, the next may be half erased. An entry that the erase damaged looks just
-  // like a torn write, so what's before such a slot is left out, or the history could have a hole.
-  is_full = @end_of_used(memory, sector) == @first_slot(sector + 1)
-  oldest = if is_full {
-    @after_last_gap(memory, next_sector, edit scratch)
-  } else {
-    @first_slot(next_sector)
-  }
-
-  if oldest <= latest.slot { return @entries_between(memory, oldest, latest.slot + 1) }
-
-  @entries_between(memory, oldest, @slot_count()) + @entries_between(memory, 0, latest.slot + 1)
+  @entries_round(memory, @oldest_slot(memory, latest.slot, edit scratch), latest.slot)
 }
 
 // Returns the latest entry, or none if the log has no entries.
@@ -240,7 +224,7 @@ fn CircularLog.find_latest(self, memory: [u8], edit scratch: [u8]) -> Position?
 
     lap = @format.read(@slot(memory, slot), edit scratch) else continue
     if latest is some(earlier) and earlier.lap != lap {
-      is_in_one_sector = earlier.slot / @slots_per_sector == slot / @slots_per_sector
+      is_in_one_sector = @sector_of(earlier.slot) == @sector_of(slot)
       if is_in_one_sector or @has_lap_after(memory, slot, earlier.lap, edit scratch) {
         fail ForeignMemory {}
       }
@@ -264,6 +248,33 @@ fn CircularLog.has_lap_after(self, memory: [u8], slot: Size, lap: Lap, edit scra
   }
 
   false
+}
+
+// The slot that the entries are listed from, which is in the sector after the latest entry's.
+fn CircularLog.oldest_slot(self, memory: [u8], latest: Size, edit scratch: [u8]) -> Size {
+  require memory.size == @memory_size(), latest < @slot_count(), scratch.size == @slot_size()
+  proved require @ring(memory).latest() == latest
+  claim result == @ring(memory).oldest(latest) and result <= @slot_count()
+
+  proof sector_is_in_ring(@ring(memory), latest)
+  sector = @sector_of(latest)
+
+  // Once a sector is full, the next may be half erased. An entry that the erase damaged looks just
+  // like a torn write, so what's before such a slot is left out, or the history could have a hole.
+  if @is_sector_full(memory, sector) {
+    @after_last_gap(memory, @sector_after(sector), edit scratch)
+  } else {
+    @first_slot(@sector_after(sector))
+  }
+}
+
+// The entries from one slot up to and including another, going round the end if need be.
+fn CircularLog.entries_round(self, memory: [u8], first: Size, last: Size) -> List<List<u8>> {
+  require memory.size == @memory_size(), last < @slot_count()
+  claim result == @ring(memory).entries_round(first, last)
+
+  if first <= last { return @entries_between(memory, first, last + 1) }
+  @entries_between(memory, first, @slot_count()) + @entries_between(memory, 0, last + 1)
 }
 
 fn CircularLog.entries_between(self, memory: [u8], start: Size, end: Size) -> List<List<u8>> {
@@ -293,7 +304,7 @@ fn CircularLog.next_position(self, memory: [u8], latest: Position?) -> Position 
 
   some(last) = latest else return Position { slot: 0, lap: :even }
   proof sector_is_in_ring(ring, last.slot)
-  slot = @end_of_used(memory, last.slot / @slots_per_sector)
+  slot = @end_of_used(memory, @sector_of(last.slot))
   if slot < @slot_count() {
     Position { slot, lap: last.lap }
   } else {
@@ -307,8 +318,14 @@ fn CircularLog.sector_to_erase(self, memory: [u8], slot: Size) -> Size? {
   claim (result is not none) == @ring(memory).needs_erase(slot)
   claim if result is some(sector) { sector < @sectors and @first_slot(sector) == slot }
 
-  sector = slot / @slots_per_sector
+  sector = @sector_of(slot)
   if slot == @first_slot(sector) and @end_of_used(memory, sector) > slot { sector } else { none }
+}
+
+fn CircularLog.is_sector_full(self, memory: [u8], sector: Size) -> Bool {
+  require memory.size == @memory_size(), sector < @sectors
+
+  @end_of_used(memory, sector) == @first_slot(sector + 1)
 }
 
 // Returns the slot after the sector's last used one, or its first slot if it's all blank.
@@ -336,6 +353,12 @@ fn CircularLog.after_last_gap(self, memory: [u8], sector: Size, edit scratch: [u
   }
 
   @first_slot(sector)
+}
+
+fn CircularLog.sector_of(self, slot: Size) -> Size { slot / @slots_per_sector }
+
+fn CircularLog.sector_after(self, sector: Size) -> Size {
+  if sector + 1 < @sectors { sector + 1 } else { 0 }
 }
 
 fn CircularLog.first_slot(self, sector: Size) -> Size { sector * @slots_per_sector }
