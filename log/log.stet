@@ -49,6 +49,10 @@ pub data Placement { erase_sector: Size?, offset: Size }
 // A slot's number, counting through all of the sectors, and the lap on which it's written.
 data Position { slot: Size, lap: Lap }
 
+// The last entry before the lap changes, and the slot of the first entry after that, if there's
+// one. The check for foreign memory goes on from that slot, so that no slot is read twice.
+data LapEnd { latest: Position, change: Size? }
+
 // Sets up a log whose slots are `slot_size` bytes long.
 pub fn CircularLog.new(
   entry_bits: EntryBits,
@@ -105,7 +109,7 @@ pub fn CircularLog.entries(self, memory: [u8]) -> List<List<u8>> fails WrongSize
 
   check_size(memory, @memory_size())
   var scratch = List.filled(@slot_size(), u8(0))
-  latest = @find_latest(memory, edit scratch) else return []
+  latest = @latest_unless_foreign(memory, edit scratch) else return []
 
   proof unfold @ring(memory).entries()
   @entries_round(memory, @oldest_slot(memory, latest.slot, edit scratch), latest.slot)
@@ -144,7 +148,9 @@ pub fn CircularLog.latest_into(self, memory: [u8], edit entry: [u8], edit scratc
   check_size(entry, @entry_size())
   check_size(scratch, @slot_size())
 
-  latest = @find_latest(memory, edit scratch) else return false
+  latest = @latest_unless_foreign(memory, edit scratch) else return false
+
+  // The search read on past the latest entry, so this puts it back in `scratch`. Its lap is known.
   _ = @format.read(@slot(memory, latest.slot), edit scratch)
   entry.copy_from(scratch[..entry.size])
   true
@@ -194,13 +200,14 @@ pub fn CircularLog.append_into(
   check_size(scratch, @slot_size())
   @format.check_entry(entry)
 
-  next = @next_position(memory, @find_latest(memory, edit scratch))
+  next = @next_position(memory, @latest_unless_foreign(memory, edit scratch))
   @format.write(entry, next.lap, edit bytes, edit scratch)
   Placement { erase_sector: @sector_to_erase(memory, next.slot), offset: next.slot * @slot_size() }
 }
 
-// Finds the last entry before the lap changes, which it may only do once, and between sectors.
-fn CircularLog.find_latest(self, memory: [u8], edit scratch: [u8]) -> Position?
+// Returns where the latest entry is, or none if there are no entries. Every call that reads the log
+// starts here, so they all refuse the same memory.
+fn CircularLog.latest_unless_foreign(self, memory: [u8], edit scratch: [u8]) -> Position?
     fails ForeignMemory {
   require memory.size == @memory_size(), scratch.size == @slot_size()
 
@@ -211,31 +218,51 @@ fn CircularLog.find_latest(self, memory: [u8], edit scratch: [u8]) -> Position?
     found.slot < @slot_count() and found.lap == ring.slots[found.slot].lap
   }
 
+  LapEnd { latest, change } = @find_lap_end(memory, edit scratch) else return none
+  if change is some(slot) and @is_foreign_change(memory, latest, slot, edit scratch) {
+    fail ForeignMemory {}
+  }
+
+  latest
+}
+
+// Follows the entries from the first slot until the lap changes. Returns none if there are none.
+fn CircularLog.find_lap_end(self, memory: [u8], edit scratch: [u8]) -> LapEnd? {
+  require memory.size == @memory_size(), scratch.size == @slot_size()
+
+  spec ring = @ring(memory)
+  claim ring.is_last_of_one_lap(result?.latest, result?.change else @slot_count())
+  claim if result is some(end) and end.change is some(slot) {
+    slot < @slot_count() and ring.slots[slot].lap == end.latest.lap.next()
+  }
+
   var latest: Position? = none
   for slot in 0..@slot_count() {
-    invariant if latest is some(found) {
-      found.slot < slot and found.lap == ring.slots[found.slot].lap
-    }
-
-    invariant every passed in 0..slot {
-      ring.slots[passed].lap is none
-        or (latest is some(found) and passed <= found.slot and ring.slots[passed].lap == found.lap)
-    }
+    invariant ring.is_last_of_one_lap(latest, slot)
 
     lap = @format.read(@slot(memory, slot), edit scratch) else continue
     if latest is some(earlier) and earlier.lap != lap {
-      is_in_one_sector = @sector_of(earlier.slot) == @sector_of(slot)
-      if is_in_one_sector or @has_lap_after(memory, slot, earlier.lap, edit scratch) {
-        fail ForeignMemory {}
-      }
-
-      return earlier
+      return LapEnd { latest: earlier, change: slot }
     }
 
     latest = Position { slot, lap }
   }
 
-  latest
+  LapEnd { latest: try latest, change: none }
+}
+
+// The log only changes its lap between sectors, and only once.
+fn CircularLog.is_foreign_change(
+  self,
+  memory: [u8],
+  latest: Position,
+  change: Size,
+  edit scratch: [u8],
+) -> Bool {
+  require memory.size == @memory_size(), scratch.size == @slot_size()
+
+  @sector_of(latest.slot) == @sector_of(change)
+    or @has_lap_after(memory, change, latest.lap, edit scratch)
 }
 
 // Whether any slot after this one has an entry from the lap.

@@ -104,6 +104,21 @@ spec fn Ring.latest(self) -> Int? {
   @slots[..change else @slots.size].find_last_where(slot => slot.lap is not none)
 }
 
+// Whether the entries before a slot are all from one lap, and this is the last of them. It's none
+// if there are no such entries.
+spec fn Ring.is_last_of_one_lap(self, last: Position?, end: Int) -> Bool {
+  0 <= end <= @slots.size
+    and (if last is some(found) {
+      found.slot < end and found.lap == @slots[found.slot].lap
+    } else {
+      true
+    })
+    and every slot in 0..end {
+      @slots[slot].lap is none
+        or (last is some(found) and slot <= found.slot and @slots[slot].lap == found.lap)
+    }
+}
+
 spec fn Ring.latest_entry(self) -> List<u8>? { @slots[try @latest()].entry }
 
 // The slot after the last used one in a range, or its start if it's all blank.
