@@ -161,10 +161,7 @@ pub fn CircularLog.append(self, memory: [u8], entry: [u8]) -> AppendSteps
     fails WrongSize | DataTooWide | ForeignMemory {
   claim succeeds == (@accepts(memory) and @format.fits(entry))
   claim (fails ForeignMemory(_)) == (@is_foreign(memory) and @format.fits(entry))
-  claim if succeeds {
-    @are_steps_for(memory, entry, result.erase_sector, result.offset, result.bytes)
-  }
-
+  claim if succeeds { @are_steps_for(memory, entry, result) }
   claim never panics
   claim terminates
 
@@ -187,7 +184,11 @@ pub fn CircularLog.append_into(
   claim succeeds == (@accepts(memory) and @format.fits(entry) and has_buffers)
   claim (fails ForeignMemory(_)) == (@is_foreign(memory) and @format.fits(entry) and has_buffers)
   claim if succeeds {
-    @are_steps_for(memory, entry, result.erase_sector, result.offset, bytes)
+    @are_steps_for(memory, entry, AppendSteps {
+      erase_sector: result.erase_sector,
+      offset: result.offset,
+      bytes,
+    })
   }
 
   claim if fails { bytes == old bytes }

@@ -26,25 +26,19 @@ spec fn CircularLog.is_foreign(self, memory: [u8]) -> Bool {
   memory.size == @memory_size() and @ring(memory).is_foreign()
 }
 
-spec fn CircularLog.are_steps_for(
-  self,
-  memory: [u8],
-  entry: [u8],
-  erase_sector: Size?,
-  offset: Size,
-  bytes: [u8],
-) -> Bool {
-  require memory.size == @memory_size()
+// Whether these are the steps that append the entry to this memory.
+spec fn CircularLog.are_steps_for(self, memory: [u8], entry: [u8], steps: AppendSteps) -> Bool {
+  if memory.size != @memory_size() { return false }
 
   ring = @ring(memory)
   slot = ring.next_slot()
-  offset == slot * @slot_size()
-    and (erase_sector is not none) == ring.needs_erase(slot)
-    and (if erase_sector is some(sector) { sector * @slots_per_sector == slot } else { true })
-    and bytes.size == @slot_size()
-    and @format.content(bytes).lap == ring.next_lap()
-    and @format.content(bytes).entry == entry
-    and @format.is_safe_to_tear(bytes)
+  steps.offset == slot * @slot_size()
+    and (steps.erase_sector is not none) == ring.needs_erase(slot)
+    and (if steps.erase_sector is some(sector) { sector * @slots_per_sector == slot } else { true })
+    and steps.bytes.size == @slot_size()
+    and @format.content(steps.bytes).lap == ring.next_lap()
+    and @format.content(steps.bytes).entry == entry
+    and @format.is_safe_to_tear(steps.bytes)
 }
 
 spec fn CircularLog.content_at(self, memory: [u8], slot: Int) -> Content {

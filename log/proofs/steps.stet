@@ -2,11 +2,6 @@
 
 part of berger
 
-spec fn CircularLog.gives(self, memory: [u8], entry: [u8], steps: AppendSteps) -> Bool {
-  memory.size == @memory_size()
-    and @are_steps_for(memory, entry, steps.erase_sector, steps.offset, steps.bytes)
-}
-
 proof fn slot_after_erase(
   log: CircularLog,
   memory: [u8],
@@ -14,7 +9,7 @@ proof fn slot_after_erase(
   steps: AppendSteps,
   slot: Int,
 ) {
-  require log.gives(memory, entry, steps), 0 <= slot < log.slot_count()
+  require log.are_steps_for(memory, entry, steps), 0 <= slot < log.slot_count()
 
   spec ring = log.ring(memory)
   spec bytes = log.bytes_at(log.erased(memory, steps), slot)
@@ -48,7 +43,7 @@ proof fn room_after_erase(
   steps: AppendSteps,
   slot: Int,
 ) {
-  require log.gives(memory, entry, steps)
+  require log.are_steps_for(memory, entry, steps)
 
   spec ring = log.ring(memory)
 
@@ -61,7 +56,7 @@ proof fn room_after_erase(
 }
 
 proof fn target_is_blank(log: CircularLog, memory: [u8], entry: [u8], steps: AppendSteps) {
-  require log.gives(memory, entry, steps)
+  require log.are_steps_for(memory, entry, steps)
 
   spec end = steps.offset + log.slot_size()
   claim steps.offset % log.slot_size() == 0 and end <= memory.size
@@ -106,7 +101,7 @@ proof fn erase_is_harmless(
   steps: AppendSteps,
   after: [u8],
 ) {
-  require log.is_sound(before), log.gives(before, entry, steps)
+  require log.is_sound(before), log.are_steps_for(before, entry, steps)
   require bits.covers(after, before), bits.covers(log.erased(before, steps), after)
 
   spec was = log.ring(before)
@@ -135,7 +130,7 @@ proof fn slot_after_write(
   steps: AppendSteps,
   slot: Int,
 ) {
-  require log.gives(memory, entry, steps), 0 <= slot < log.slot_count()
+  require log.are_steps_for(memory, entry, steps), 0 <= slot < log.slot_count()
 
   spec next = log.ring(memory).next_slot()
   claim log.bytes_at(log.written(memory, steps), slot)
@@ -158,7 +153,7 @@ proof fn write_fills_next_slot(
   spec erased = log.erased(before, steps)
   spec written = log.written(before, steps)
 
-  require log.is_sound(before), log.gives(before, entry, steps)
+  require log.is_sound(before), log.are_steps_for(before, entry, steps)
   require bits.covers(after, written), bits.covers(erased, after)
 
   spec next = log.ring(before).next_slot()
@@ -215,7 +210,7 @@ proof fn append_keeps_the_log(
   is_finished: Bool,
   after: [u8],
 ) {
-  require log.is_sound(before), log.gives(before, entry, steps)
+  require log.is_sound(before), log.are_steps_for(before, entry, steps)
   require log.could_leave(before, steps, is_finished, after)
 
   spec was = log.ring(before)
@@ -262,7 +257,7 @@ proof fn finished_append_is_latest(
   spec was = log.ring(before)
   spec now = log.ring(log.written(before, steps))
 
-  require log.gives(before, entry, steps), was.is_in_order()
+  require log.are_steps_for(before, entry, steps), was.is_in_order()
 
   claim now.is_in_order() and now.latest_entry() == entry
 

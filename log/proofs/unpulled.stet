@@ -38,7 +38,7 @@ proof fn erase_spares_other_sectors(
   entry: [u8],
   steps: AppendSteps,
 ) {
-  require log.gives(before, entry, steps)
+  require log.are_steps_for(before, entry, steps)
 
   spec was = log.ring(before)
   spec now = log.ring(log.erased(before, steps))
