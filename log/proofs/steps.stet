@@ -35,26 +35,6 @@ proof fn slot_is_inside_or_apart(slot: Int, first: Int, count: Int, size: Int) {
   claim if slot >= first + count { slot * size >= first * size + count * size }
 }
 
-// After the erase, the next slot is blank, and so is the rest of its sector.
-proof fn room_after_erase(
-  log: CircularLog,
-  memory: [u8],
-  entry: [u8],
-  steps: AppendSteps,
-  slot: Int,
-) {
-  require log.are_steps_for(memory, entry, steps)
-
-  spec ring = log.ring(memory)
-
-  require ring.next_slot() <= slot < ring.sector_end(ring.next_slot())
-
-  claim 0 <= slot < log.slot_count() and log.content_at(log.erased(memory, steps), slot).is_blank
-
-  next_slot_has_room(ring)
-  slot_after_erase(log, memory, entry, steps, slot)
-}
-
 proof fn target_is_blank(log: CircularLog, memory: [u8], entry: [u8], steps: AppendSteps) {
   require log.are_steps_for(memory, entry, steps)
 
@@ -62,65 +42,8 @@ proof fn target_is_blank(log: CircularLog, memory: [u8], entry: [u8], steps: App
   claim steps.offset % log.slot_size() == 0 and end <= memory.size
   claim every at in steps.offset..end { log.erased(memory, steps)[at] == 0xff }
 
-  slot = log.ring(memory).next_slot()
-  room_after_erase(log, memory, entry, steps, slot)
-}
-
-// Whether the memory is one that the log could have left.
-spec fn CircularLog.is_sound(self, memory: [u8]) -> Bool {
-  memory.size == @memory_size()
-    and @ring(memory).is_in_order()
-    and every slot in 0..@slot_count() { @format.is_safe_to_tear(@bytes_at(memory, slot)) }
-}
-
-proof fn blank_memory_is_sound(log: CircularLog, memory: [u8]) {
-  require memory.size == log.memory_size(), every byte in memory { byte == 0xff }
-  claim log.is_sound(memory) and log.ring(memory).entries().is_empty()
-
-  prove every slot in 0..log.slot_count() {
-    log.ring(memory).slots[slot].is_blank and log.format.is_safe_to_tear(log.bytes_at(memory, slot))
-  }
-}
-
-proof fn slot_is_between(log: CircularLog, lower: [u8], memory: [u8], upper: [u8], slot: Int) {
-  require memory.size == log.memory_size(), 0 <= slot < log.slot_count()
-  require bits.covers(memory, lower), bits.covers(upper, memory)
-
-  spec bytes = log.bytes_at(memory, slot)
-  claim bits.covers(bytes, log.bytes_at(lower, slot))
-  claim if log.bytes_at(lower, slot) == log.bytes_at(upper, slot) {
-    bytes == log.bytes_at(lower, slot)
-  }
-}
-
-// For an erase that was cut off, or that finished.
-proof fn erase_is_harmless(
-  log: CircularLog,
-  before: [u8],
-  entry: [u8],
-  steps: AppendSteps,
-  after: [u8],
-) {
-  require log.is_sound(before), log.are_steps_for(before, entry, steps)
-  require bits.covers(after, before), bits.covers(log.erased(before, steps), after)
-
-  spec was = log.ring(before)
-  spec now = log.ring(after)
-  claim log.is_sound(after) and now.latest() == was.latest()
-  claim is_end_of(now.entries(), was.entries()) and now.safe_entries() == was.safe_entries()
-  claim now.next_slot() == was.next_slot() and now.next_lap() == was.next_lap()
-
-  prove every slot in 0..log.slot_count() {
-    log.format.is_safe_to_tear(log.bytes_at(after, slot))
-      and (now.slots[slot] == was.slots[slot] or (was.erases(slot) and now.slots[slot].lap is none))
-  } by {
-    slot_after_erase(log, before, entry, steps, slot)
-    torn_slots_stay_safe(log.format, log.bytes_at(before, slot), log.bytes_at(after, slot))
-    slot_is_in_ring(log, before, slot)
-    slot_is_in_ring(log, after, slot)
-  }
-
-  erase_only_drops_oldest(was, now)
+  next_slot_has_room(log.ring(memory))
+  slot_after_erase(log, memory, entry, steps, log.ring(memory).next_slot())
 }
 
 proof fn slot_after_write(
@@ -142,7 +65,168 @@ proof fn slot_after_write(
   slot_is_inside_or_apart(slot, next, 1, log.slot_size())
 }
 
-// For a write that was cut off, or that finished.
+proof fn slot_is_between(log: CircularLog, lower: [u8], memory: [u8], upper: [u8], slot: Int) {
+  require memory.size == log.memory_size(), 0 <= slot < log.slot_count()
+  require bits.covers(memory, lower), bits.covers(upper, memory)
+
+  spec bytes = log.bytes_at(memory, slot)
+  claim bits.covers(bytes, log.bytes_at(lower, slot))
+  claim if log.bytes_at(lower, slot) == log.bytes_at(upper, slot) {
+    bytes == log.bytes_at(lower, slot)
+  }
+}
+
+proof fn only_the_slot_can_differ(log: CircularLog, before: [u8], steps: AppendSteps, after: [u8]) {
+  spec written = log.written(before, steps)
+  spec end = steps.offset + steps.bytes.size
+
+  require bits.covers(after, written),
+    bits.covers(log.erased(before, steps), after),
+    end <= after.size
+
+  claim if after[steps.offset..end] == written[steps.offset..end] { after == written }
+}
+
+// What an erase does to each slot, in any memory, whether it was cut off or finished.
+proof fn erase_changes_only_its_sector(
+  log: CircularLog,
+  before: [u8],
+  entry: [u8],
+  steps: AppendSteps,
+  after: [u8],
+) {
+  spec erased = log.erased(before, steps)
+
+  require log.are_steps_for(before, entry, steps)
+  require bits.covers(after, before), bits.covers(erased, after)
+
+  spec was = log.ring(before)
+  spec now = log.ring(after)
+  claim every slot in 0..log.slot_count() {
+    if was.erases(slot) {
+      after != erased or now.slots[slot].is_blank
+    } else {
+      now.slots[slot] == was.slots[slot]
+    }
+  } by {
+    slot_after_erase(log, before, entry, steps, slot)
+    slot_is_between(log, before, after, erased, slot)
+    slot_is_in_ring(log, before, slot)
+    slot_is_in_ring(log, after, slot)
+  }
+}
+
+// What a write does to each slot, in any memory, whether it was cut off or finished.
+proof fn write_changes_only_its_slot(
+  log: CircularLog,
+  before: [u8],
+  entry: [u8],
+  steps: AppendSteps,
+  after: [u8],
+) {
+  spec erased = log.erased(before, steps)
+  spec written = log.written(before, steps)
+
+  require log.are_steps_for(before, entry, steps)
+  require bits.covers(after, written), bits.covers(erased, after)
+
+  spec next = log.ring(before).next_slot()
+  spec was = log.ring(erased)
+  spec now = log.ring(after)
+  claim every slot in 0..log.slot_count() {
+    slot == next
+      or (log.bytes_at(after, slot) == log.bytes_at(erased, slot)
+        and now.slots[slot] == was.slots[slot])
+  } by {
+    slot_after_write(log, before, entry, steps, slot)
+    slot_is_between(log, written, after, erased, slot)
+    slot_is_in_ring(log, erased, slot)
+    slot_is_in_ring(log, after, slot)
+  }
+
+  spec bytes = log.bytes_at(after, next)
+  claim 0 <= next < log.slot_count() and now.slots[next] == log.format.content(bytes)
+  claim bits.covers(bytes, steps.bytes) and (bytes == steps.bytes) == (after == written)
+
+  next_slot_has_room(log.ring(before))
+  slot_after_write(log, before, entry, steps, next)
+  slot_is_between(log, written, after, erased, next)
+  slot_is_in_ring(log, after, next)
+  slot_is_in_ring(log, written, next)
+  only_the_slot_can_differ(log, before, steps, after)
+}
+
+// Steps that finish tear nothing, so this doesn't need the log to have written the memory.
+proof fn finished_append_is_latest(
+  log: CircularLog,
+  before: [u8],
+  entry: [u8],
+  steps: AppendSteps,
+) {
+  spec erased = log.erased(before, steps)
+  spec written = log.written(before, steps)
+  spec was = log.ring(before)
+  spec now = log.ring(written)
+
+  require log.are_steps_for(before, entry, steps), was.is_in_order()
+
+  claim now.is_in_order() and now.latest_entry() == entry
+
+  erase_changes_only_its_sector(log, before, entry, steps, erased)
+  erase_only_drops_oldest(was, log.ring(erased))
+  next_slot_has_room(was)
+  write_changes_only_its_slot(log, before, entry, steps, written)
+  finished_write_adds_its_entry(log.ring(erased), now)
+}
+
+// Whether the memory is one that the log could have left.
+spec fn CircularLog.is_sound(self, memory: [u8]) -> Bool {
+  memory.size == @memory_size()
+    and @ring(memory).is_in_order()
+    and every slot in 0..@slot_count() { @format.is_safe_to_tear(@bytes_at(memory, slot)) }
+}
+
+proof fn blank_memory_is_sound(log: CircularLog, memory: [u8]) {
+  require memory.size == log.memory_size(), every byte in memory { byte == 0xff }
+  claim log.is_sound(memory) and log.ring(memory).entries().is_empty()
+
+  prove every slot in 0..log.slot_count() {
+    log.ring(memory).slots[slot].is_blank and log.format.is_safe_to_tear(log.bytes_at(memory, slot))
+  }
+}
+
+// In sound memory, an erase costs only the oldest entries, whether it was cut off or finished.
+proof fn erase_is_harmless(
+  log: CircularLog,
+  before: [u8],
+  entry: [u8],
+  steps: AppendSteps,
+  after: [u8],
+) {
+  require log.is_sound(before), log.are_steps_for(before, entry, steps)
+  require bits.covers(after, before), bits.covers(log.erased(before, steps), after)
+
+  spec was = log.ring(before)
+  spec now = log.ring(after)
+  claim log.is_sound(after) and now.latest() == was.latest()
+  claim is_end_of(now.entries(), was.entries()) and now.safe_entries() == was.safe_entries()
+  claim now.next_slot() == was.next_slot() and now.next_lap() == was.next_lap()
+
+  // The memory is sound, so a slot that the erase changed has no entry.
+  prove every slot in 0..log.slot_count() {
+    log.format.is_safe_to_tear(log.bytes_at(after, slot))
+      and (now.slots[slot] == was.slots[slot] or now.slots[slot].lap is none)
+  } by {
+    torn_slots_stay_safe(log.format, log.bytes_at(before, slot), log.bytes_at(after, slot))
+    slot_is_in_ring(log, before, slot)
+    slot_is_in_ring(log, after, slot)
+  }
+
+  erase_changes_only_its_sector(log, before, entry, steps, after)
+  erase_only_drops_oldest(was, now)
+}
+
+// In sound memory, a write leaves its entry in the next slot if it finished, and otherwise none.
 proof fn write_fills_next_slot(
   log: CircularLog,
   before: [u8],
@@ -169,37 +253,10 @@ proof fn write_fills_next_slot(
   }
 
   erase_is_harmless(log, before, entry, steps, erased)
-  next_slot_has_room(was)
-  prove every slot in next..was.sector_end(next) { was.slots[slot].is_blank } by {
-    room_after_erase(log, before, entry, steps, slot)
-  }
-
-  prove every slot in 0..log.slot_count() {
-    log.format.is_safe_to_tear(log.bytes_at(after, slot))
-      and (slot == next or now.slots[slot] == was.slots[slot])
-  } by {
-    slot_is_between(log, written, after, erased, slot)
-    slot_after_write(log, before, entry, steps, slot)
-    torn_slots_stay_safe(log.format, log.bytes_at(written, slot), log.bytes_at(after, slot))
-    slot_is_in_ring(log, erased, slot)
-    slot_is_in_ring(log, after, slot)
-  }
-
-  slot_is_in_ring(log, after, next)
-  slot_after_write(log, before, entry, steps, next)
+  erase_changes_only_its_sector(log, before, entry, steps, erased)
+  next_slot_has_room(log.ring(before))
+  write_changes_only_its_slot(log, before, entry, steps, after)
   torn_slots_stay_safe(log.format, steps.bytes, log.bytes_at(after, next))
-  only_the_slot_can_differ(log, before, steps, after)
-}
-
-proof fn only_the_slot_can_differ(log: CircularLog, before: [u8], steps: AppendSteps, after: [u8]) {
-  spec written = log.written(before, steps)
-  spec end = steps.offset + steps.bytes.size
-
-  require bits.covers(after, written),
-    bits.covers(log.erased(before, steps), after),
-    end <= after.size
-
-  claim if after[steps.offset..end] == written[steps.offset..end] { after == written }
 }
 
 proof fn append_keeps_the_log(
@@ -245,43 +302,6 @@ proof fn append_keeps_the_log(
       torn_write_adds_nothing(log.ring(erased), now)
     }
   }
-}
-
-// Steps that finish tear nothing, so this doesn't need the log to have written the memory.
-proof fn finished_append_is_latest(
-  log: CircularLog,
-  before: [u8],
-  entry: [u8],
-  steps: AppendSteps,
-) {
-  spec was = log.ring(before)
-  spec now = log.ring(log.written(before, steps))
-
-  require log.are_steps_for(before, entry, steps), was.is_in_order()
-
-  claim now.is_in_order() and now.latest_entry() == entry
-
-  erased = log.ring(log.erased(before, steps))
-  next = was.next_slot()
-  prove every slot in 0..log.slot_count() {
-    (if was.erases(slot) {
-      erased.slots[slot].is_blank
-    } else {
-      erased.slots[slot] == was.slots[slot]
-    })
-      and now.slots[slot]
-        == if slot == next { log.format.content(steps.bytes) } else { erased.slots[slot] }
-  } by {
-    slot_after_erase(log, before, entry, steps, slot)
-    slot_after_write(log, before, entry, steps, slot)
-    slot_is_in_ring(log, before, slot)
-    slot_is_in_ring(log, log.erased(before, steps), slot)
-    slot_is_in_ring(log, log.written(before, steps), slot)
-  }
-
-  next_slot_has_room(was)
-  erase_only_drops_oldest(was, erased)
-  finished_write_adds_its_entry(erased, now)
 }
 
 proof fn history_is_kept(log: CircularLog, visits: [Visit], memory: [u8]) {

@@ -32,25 +32,6 @@ proof fn finished_append_stays_packed(before: Ring, after: Ring) {
   claim after.is_packed()
 }
 
-proof fn erase_spares_other_sectors(
-  log: CircularLog,
-  before: [u8],
-  entry: [u8],
-  steps: AppendSteps,
-) {
-  require log.are_steps_for(before, entry, steps)
-
-  spec was = log.ring(before)
-  spec now = log.ring(log.erased(before, steps))
-  claim every slot in 0..log.slot_count() {
-    was.erases(slot) or now.slots[slot] == was.slots[slot]
-  } by {
-    slot_after_erase(log, before, entry, steps, slot)
-    slot_is_in_ring(log, before, slot)
-    slot_is_in_ring(log, log.erased(before, steps), slot)
-  }
-}
-
 proof fn unpulled_fob_is_packed(log: CircularLog, visits: [Visit], memory: [u8]) {
   require log.is_history(visits, memory), every visit in visits { visit.is_finished }
   claim log.ring(memory).is_packed()
@@ -61,7 +42,7 @@ proof fn unpulled_fob_is_packed(log: CircularLog, visits: [Visit], memory: [u8])
     history_is_kept(log, visits[..visits.size - 1], visit.found)
     if log.append(visit.found, visit.entry) returns steps {
       erased = log.erased(visit.found, steps)
-      erase_spares_other_sectors(log, visit.found, visit.entry, steps)
+      erase_changes_only_its_sector(log, visit.found, visit.entry, steps, erased)
       write_fills_next_slot(log, visit.found, visit.entry, steps, memory)
       finished_write_adds_its_entry(log.ring(erased), log.ring(memory))
       finished_append_stays_packed(log.ring(visit.found), log.ring(memory))
