@@ -1,6 +1,12 @@
 // The log's promises, stated about its public calls. Nothing here is compiled.
+//
+// The terms come first, then the promises that need the log's own memory, and last those that hold
+// for any memory. The log's own memory began all blank, and only its appends have changed it,
+// however many were cut off. `is_history` says so.
 
 part of berger
+
+// ---- Terms ----
 
 // The memory once the steps' erase, if they have one, has finished.
 pub spec fn CircularLog.erased(self, memory: [u8], steps: AppendSteps) -> [u8] {
@@ -12,7 +18,7 @@ pub spec fn CircularLog.erased(self, memory: [u8], steps: AppendSteps) -> [u8] {
     .map(at => if start <= at < start + @sector_size() { u8(0xff) } else { memory[at] })
 }
 
-// The memory once the write has finished too. A write can only clear bits.
+// The memory once the steps' erase and write have both finished. A write can only clear bits.
 pub spec fn CircularLog.written(self, memory: [u8], steps: AppendSteps) -> [u8] {
   claim result.size == memory.size
 
@@ -64,6 +70,9 @@ pub spec fn is_end_of(newer: [List<u8>], older: [List<u8>]) -> Bool {
   newer.size <= older.size and older[older.size - newer.size..] == newer
 }
 
+// ---- Promises that need the log's own memory ----
+
+// The log never refuses its own memory.
 pub proof fn the_logs_own_memory_is_never_refused(
   log: CircularLog,
   visits: [Visit],
@@ -78,6 +87,7 @@ pub proof fn the_logs_own_memory_is_never_refused(
   only_rings_in_order_are_accepted(log.ring(memory))
 }
 
+// In the log's own memory, the latest entry is the last one that was completely written.
 pub proof fn the_latest_entry_survives_any_pulls(log: CircularLog, visits: [Visit], memory: [u8]) {
   require log.is_history(visits, memory)
   claim log.latest(memory) == finished_entries(visits).last()
@@ -86,6 +96,8 @@ pub proof fn the_latest_entry_survives_any_pulls(log: CircularLog, visits: [Visi
   entries_end_with_latest(log.ring(memory))
 }
 
+// In the log's own memory, the entries are the most recent ones that were completely written, in
+// order and with no hole.
 pub proof fn entries_are_an_unbroken_run(log: CircularLog, visits: [Visit], memory: [u8]) {
   require log.is_history(visits, memory)
   claim if log.entries(memory) returns entries { is_end_of(entries, finished_entries(visits)) }
@@ -93,7 +105,8 @@ pub proof fn entries_are_an_unbroken_run(log: CircularLog, visits: [Visit], memo
   history_is_kept(log, visits, memory)
 }
 
-// The rules above would let a log keep only its latest entry.
+// In the log's own memory, an append that asks for no erase drops no entry, unless it fills a
+// sector and the next has a gap. Without this promise, a log could keep only its latest entry.
 pub proof fn appends_drop_only_what_they_must(
   log: CircularLog,
   visits: [Visit],
@@ -126,7 +139,8 @@ pub proof fn appends_drop_only_what_they_must(
   next_slot_has_room(log.ring(visit.found))
 }
 
-// They're the most recent ones in order, and there's one for every slot that isn't blank.
+// In the log's own memory, if no append was cut off, the entries are the most recent ones in order,
+// and there's one for every slot that isn't blank.
 pub proof fn an_unpulled_fob_gives_every_entry(log: CircularLog, visits: [Visit], memory: [u8]) {
   require log.is_history(visits, memory), every visit in visits { visit.is_finished }
 
@@ -140,7 +154,10 @@ pub proof fn an_unpulled_fob_gives_every_entry(log: CircularLog, visits: [Visit]
   packed_ring_lists_every_entry(log.ring(memory))
 }
 
-// This holds whatever is in the memory, and whoever wrote it.
+// ---- Promises that hold for any memory, whoever wrote it ----
+
+// In any memory that's accepted, every readable entry is listed, unless the latest entry's sector
+// is full and the next has a gap. Even then, only that next sector's entries can be left out.
 pub proof fn only_a_gap_in_the_next_sector_hides_entries(log: CircularLog, memory: [u8]) {
   require memory.size == log.memory_size()
 
@@ -156,7 +173,7 @@ pub proof fn only_a_gap_in_the_next_sector_hides_entries(log: CircularLog, memor
   if ring.latest() is some(latest) { listed_entries_are_stored(ring, latest) }
 }
 
-// So does this.
+// In any memory that's accepted, an append writes one slot, which is blank once its erase is done.
 pub proof fn writes_go_to_a_blank_slot(log: CircularLog, memory: [u8], entry: [u8]) {
   claim if log.append(memory, entry) returns steps {
     steps.bytes.size == log.slot_size()
@@ -170,13 +187,13 @@ pub proof fn writes_go_to_a_blank_slot(log: CircularLog, memory: [u8], entry: [u
   if log.append(memory, entry) returns steps { target_is_blank(log, memory, entry, steps) }
 }
 
-// And this.
+// In any memory that's accepted, the latest entry is the last of the entries.
 pub proof fn the_latest_entry_is_the_last(log: CircularLog, memory: [u8]) {
   claim if log.entries(memory) returns entries { log.latest(memory) == entries.last() }
 }
 
-// Whatever the memory held, a dock that's given steps and finishes them has stored its entry,
-// and the memory is still accepted.
+// In any memory that's accepted, a dock that finishes an append's steps has stored its entry, and
+// the memory is still accepted.
 pub proof fn a_finished_append_becomes_the_latest(log: CircularLog, memory: [u8], entry: [u8]) {
   claim if log.append(memory, entry) returns steps {
     log.latest(log.written(memory, steps)) returns latest and latest == entry
