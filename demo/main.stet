@@ -1,30 +1,11 @@
 // A dock logs rides on a key fob, and three times the rider pulls the fob away too soon.
 import berger { CircularLog }
-
-// An entry is a ride's dock and its minutes, in 10 bits each, and then its number in 8. That leaves
-// 4 bits of a 4-byte slot for the log.
-const field_bits = 10
-const entry_bits = 2 * field_bits + 8
-
-type Field = Int where 0 <= it < 1 << field_bits
-
-data Ride { dock: Field, minutes: Field }
-
-fn Ride.to_entry(self, number: u8) -> [u8; 4] {
-  u32(@dock | (@minutes << field_bits) | (Int(number) << (2 * field_bits))).le_bytes()
-}
-
-fn Ride.from_entry(entry: [u8]) -> Ride {
-  require entry.size == 4
-
-  bits = Int(entry.load_le32(0))
-  Ride { dock: bits % (1 << field_bits), minutes: (bits >> field_bits) % (1 << field_bits) }
-}
+import ./ride { Entry, Ride, entry_bits }
 
 // A ride's number only has to differ from the one before it, so it can wrap around.
 fn next_ride_number(log: CircularLog, fob: [u8]) -> u8 {
   latest = log.latest(fob) else return 0
-  u8.wrap((latest.load_le32(0) >> (2 * field_bits)) + 1)
+  Entry.from_bytes(latest).number +% 1
 }
 
 type Pull = during_erase | during_write | just_after_write
@@ -64,7 +45,7 @@ fn store(log: CircularLog, edit fob: [u8], entry: [u8], pull: Pull?) {
 // it looks for the ride before it tries again.
 fn log_ride(log: CircularLog, edit fob: [u8], ride: Ride, pulls: [Pull]) {
   // The ride keeps this number on every try, or a retry would look like a new ride.
-  entry = ride.to_entry(next_ride_number(log, fob))
+  entry = Entry { ride, number: next_ride_number(log, fob) }.to_bytes()
   for attempt in 0..=pulls.size {
     Console.print("a ride to dock {ride.dock}")
     if log.latest(fob) is some(latest) and latest == entry[..] {
@@ -72,7 +53,9 @@ fn log_ride(log: CircularLog, edit fob: [u8], ride: Ride, pulls: [Pull]) {
     }
 
     store(log, edit fob, entry, pulls.get(attempt))
-    Console.print("  the log has {log.entries(fob).map(stored => Ride.from_entry(stored).dock)}")
+    Console.print(
+      "  the log has {log.entries(fob).map(stored => Entry.from_bytes(stored).ride.dock)}"
+    )
   }
 }
 
@@ -94,7 +77,7 @@ fn main() {
   for (ride, pulls) in rides { log_ride(log, edit fob, ride, pulls) }
 
   if log.latest(fob) is some(entry) {
-    ride = Ride.from_entry(entry)
+    ride = Entry.from_bytes(entry).ride
     Console.print("the latest ride was {ride.minutes} minutes, to dock {ride.dock}")
   }
 }

@@ -42,7 +42,7 @@ fn new_fob(sectors: Size = 3) -> (CircularLog, List<u8>) {
 }
 
 fn rides_on(log: CircularLog, fob: [u8]) -> List<Ride> {
-  log.entries(fob).map(entry => Ride.from_entry(entry))
+  log.entries(fob).map(entry => Entry.from_bytes(entry).ride)
 }
 
 test "a ride whose write finished just before the pull isn't written again" {
