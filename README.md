@@ -132,7 +132,7 @@ The format is at the top of log/slots.stet and log/log.stet.
 ### What a dock has to do
 The bytes can't settle these, so the log gives no warning of them.
 
-**Number your rides within the entry, and retry only if the latest entry isn't that ride.** A write may finish just before the pull. Appending 7 again then lists 7, 7, which looks just like two equal rides. Give a ride its number once, before the first try, such as one more than the latest entry's. After a pull, read the memory again. If `latest` is that ride, write nothing, and otherwise ask for new steps. `log_ride` in demo/main.stet does so. It supposes that no other ride was appended between the tries.
+**Number your rides within the entry, and retry only if the latest entry isn't that ride.** A write may finish just before the pull. Appending 7 again then lists 7, 7, which looks just like two equal rides. Give a ride its number once, before the first try, such as one more than the latest entry's. After a pull, read the memory again. If `latest` is that ride, write nothing, and otherwise ask for new steps. `log_ride` in demo/dock.stet does so. It supposes that no other ride was appended between the tries.
 
 **See that a wiped fob reads as all ones.** A wipe that's cut off can bring back an old balance. Append 1 to 8 to the log above, and erase only sector 0: it reads as a good log whose latest is 6.
 

@@ -1,61 +1,22 @@
 // A dock logs rides on a key fob, and three times the rider pulls the fob away too soon.
+// dock.stet is the part that a real dock would copy.
 import berger { CircularLog }
+import ./dock { latest_entry }
 import ./ride { Entry, Ride, entry_bits }
+import ./simulation { Event, Pull, end_ride }
 
-// A ride's number only has to differ from the one before it, so it can wrap around.
-fn next_ride_number(log: CircularLog, fob: [u8]) -> u8 {
-  latest = log.latest(fob) else return 0
-  Entry.from_bytes(latest).number +% 1
-}
-
-type Pull = during_erase | during_write | just_after_write
-
-// These two stand in for the hardware, where an erase sets bits and a write can only clear them.
-fn erase(edit fob: [u8], offset: Size, size: Size) { fob[offset..offset + size].fill(0xff) }
-
-fn write(edit fob: [u8], offset: Size, bytes: [u8]) {
-  for i, byte in bytes { fob[offset + i] &= byte }
-}
-
-// Takes the steps that the log gives, until the fob is pulled away.
-fn store(log: CircularLog, edit fob: [u8], entry: [u8], pull: Pull?) {
-  steps = log.append(fob, entry)
-  if steps.erase_sector is some(sector) {
-    if pull == :during_erase {
-      erase(edit fob, sector * log.sector_size(), log.sector_size() / 2)
-      return Console.print("  pulled while erasing sector {sector}")
+fn describe(event: Event, log: CircularLog, ride: Ride) -> Text {
+  match event {
+    :put_on_dock => "a ride to dock {ride.dock}"
+    :erased(sector) => "  erased sector {sector}"
+    :pulled_while_erasing(sector) => "  pulled while erasing sector {sector}"
+    :pulled_while_writing(offset) => "  pulled while writing at {offset}"
+    :pulled_after_writing => "  pulled before the dock heard that it was written"
+    :left_holding(memory) => {
+      docks = log.entries(memory).map(bytes => Entry.from_bytes(bytes).ride.dock)
+      "  the log has {docks}"
     }
-
-    erase(edit fob, sector * log.sector_size(), log.sector_size())
-    Console.print("  erased sector {sector}")
-  }
-
-  if pull == :during_write {
-    write(edit fob, steps.offset, steps.bytes[..2])
-    return Console.print("  pulled while writing at {steps.offset}")
-  }
-
-  write(edit fob, steps.offset, steps.bytes)
-  if pull == :just_after_write {
-    Console.print("  pulled before the dock heard that it was written")
-  }
-}
-
-// After each pull, the rider puts the fob back. The dock can't tell whether its write finished, so
-// it looks for the ride before it tries again.
-fn log_ride(log: CircularLog, edit fob: [u8], ride: Ride, pulls: [Pull]) {
-  // The ride keeps this number on every try, or a retry would look like a new ride.
-  entry = Entry { ride, number: next_ride_number(log, fob) }.to_bytes()
-  for attempt in 0..=pulls.size {
-    Console.print("a ride to dock {ride.dock}")
-    if log.latest(fob) is some(latest) and latest == entry[..] {
-      return Console.print("  it's already the latest, so there's nothing to write")
-    }
-
-    store(log, edit fob, entry, pulls.get(attempt))
-    Console.print(
-      "  the log has {log.entries(fob).map(stored => Entry.from_bytes(stored).ride.dock)}"
-    )
+    :found_already_logged => "  it's already the latest, so there's nothing to write"
   }
 }
 
@@ -74,10 +35,11 @@ fn main() {
     (Ride { dock: 63, minutes: 27 }, [:during_write]),
   ]
 
-  for (ride, pulls) in rides { log_ride(log, edit fob, ride, pulls) }
+  for (ride, pulls) in rides {
+    for event in end_ride(log, edit fob, ride, pulls) { Console.print(describe(event, log, ride)) }
+  }
 
-  if log.latest(fob) is some(entry) {
-    ride = Entry.from_bytes(entry).ride
+  if latest_entry(log, fob) is some(Entry { ride, .. }) {
     Console.print("the latest ride was {ride.minutes} minutes, to dock {ride.dock}")
   }
 }
