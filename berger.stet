@@ -57,7 +57,8 @@ type Tail {
   count_unit: u64,  // The lowest bit of the stored count, or 0 if there's none.
 }
 
-// The data, or a record, isn't as many bytes long as the layout calls for.
+// Data, a record, an entry, a buffer or memory isn't as many bytes long as the layout or the log
+// calls for.
 pub data WrongSize { expected: Size, actual: Size }
 
 WrongSize is Shown {
@@ -66,7 +67,8 @@ WrongSize is Shown {
   }
 }
 
-// The data's last byte has a bit set that the record has no room for.
+// The last byte of a record's data, or of a log's entry, has a bit set that there's no room for.
+// For a log, `data_bits` is the number of bits in an entry.
 pub data DataTooWide { data_bits: DataBits }
 
 DataTooWide is Shown {
@@ -130,6 +132,7 @@ pub fn Layout.encode(self, data: [u8]) -> List<u8> fails WrongSize | DataTooWide
   claim never panics
   claim terminates
 
+  // encode_into checks this too, but only after we've made room for a record, which may be huge.
   check_size(data, @data_size())
   var record = List.filled(@record_size(), u8(0))
   @encode_into(data, edit record)
@@ -176,7 +179,7 @@ pub fn Layout.check(self, record: [u8]) -> Label fails WrongSize {
 }
 
 // Labels each of the records that lie end to end in the memory, which mustn't stop partway through
-// one.
+// one. If it does, the failure expects the size that would complete that record.
 pub fn Layout.check_all(self, memory: [u8]) -> List<Label> fails WrongSize {
   claim fails == (memory.size % @record_size() != 0)
   claim if succeeds { result.size * @record_size() == memory.size }
@@ -190,7 +193,10 @@ pub fn Layout.check_all(self, memory: [u8]) -> List<Label> fails WrongSize {
   claim terminates
 
   size = @record_size()
-  check_size(memory, memory.size.round_up(size))
+  if memory.size % size != 0 {
+    fail WrongSize { expected: memory.size.round_up(size), actual: memory.size }
+  }
+
   List.filled_by(memory.size / size, slot => @label(memory[slot * size..slot * size + size]))
 }
 
@@ -203,6 +209,7 @@ pub fn Layout.decode(self, record: [u8]) -> List<u8> fails WrongSize | Unreadabl
   claim never panics
   claim terminates
 
+  // decode_into checks this too, but only after we've made room for the data, which may be huge.
   check_size(record, @record_size())
   var data = List.filled(@data_size(), u8(0))
   @decode_into(record, edit data)

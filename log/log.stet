@@ -123,6 +123,7 @@ pub fn CircularLog.latest(self, memory: [u8]) -> List<u8>? fails WrongSize | For
   claim never panics
   claim terminates
 
+  // latest_into checks this too, but only after we've made room for a slot, which may be huge.
   check_size(memory, @memory_size())
   var entry = List.filled(@entry_size(), u8(0)), scratch = List.filled(@slot_size(), u8(0))
   if @latest_into(memory, edit entry, edit scratch) { entry } else { none }
@@ -165,6 +166,7 @@ pub fn CircularLog.append(self, memory: [u8], entry: [u8]) -> AppendSteps
   claim never panics
   claim terminates
 
+  // append_into checks this too, but only after we've made room for a slot, which may be huge.
   check_size(memory, @memory_size())
   var bytes = List.filled(@slot_size(), u8(0)), scratch = List.filled(@slot_size(), u8(0))
   placement = @append_into(memory, entry, edit bytes, edit scratch)
