@@ -1,5 +1,5 @@
 #!/bin/sh
-# Tries the largest record with each code. It takes 16 GiB of memory and about 20 minutes.
+# Tries the largest record with each code. It takes 16 GiB of memory and 27 to 30 minutes.
 set -e
 cd "$(dirname "$0")/.."
 stet build test/long_records.stet -o tmp/long_records
