@@ -110,8 +110,6 @@ pub fn CircularLog.entries(self, memory: [u8]) -> List<List<u8>> fails WrongSize
   check_size(memory, @memory_size())
   var scratch = List.filled(@slot_size(), u8(0))
   latest = @latest_unless_foreign(memory, edit scratch) else return []
-
-  proof unfold @ring(memory).entries()
   @entries_round(memory, @oldest_slot(memory, latest.slot, edit scratch), latest.slot)
 }
 

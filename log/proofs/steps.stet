@@ -19,8 +19,6 @@ proof fn slot_after_erase(
     bytes == log.bytes_at(memory, slot)
   }
 
-  slot_is_in_ring(log, memory, slot)
-  slot_is_in_ring(log, log.erased(memory, steps), slot)
   if steps.erase_sector is some(sector) {
     first = ring.next_slot()
     slot_is_inside_or_apart(slot, first, log.slots_per_sector, log.slot_size())
@@ -60,7 +58,6 @@ proof fn slot_after_write(
     == if slot == next { steps.bytes } else { log.bytes_at(log.erased(memory, steps), slot) }
 
   target_is_blank(log, memory, entry, steps)
-  slot_is_in_ring(log, log.erased(memory, steps), slot)
   slot_is_in_ring(log, log.written(memory, steps), slot)
   slot_is_inside_or_apart(slot, next, 1, log.slot_size())
 }
@@ -111,8 +108,6 @@ proof fn erase_changes_only_its_sector(
   } by {
     slot_after_erase(log, before, entry, steps, slot)
     slot_is_between(log, before, after, erased, slot)
-    slot_is_in_ring(log, before, slot)
-    slot_is_in_ring(log, after, slot)
   }
 }
 
@@ -139,6 +134,8 @@ proof fn write_changes_only_its_slot(
         and now.slots[slot] == was.slots[slot])
   } by {
     slot_after_write(log, before, entry, steps, slot)
+
+    // A slot that the finished write leaves alone is left alone by one that's cut off.
     slot_is_between(log, written, after, erased, slot)
     slot_is_in_ring(log, erased, slot)
     slot_is_in_ring(log, after, slot)
@@ -148,11 +145,8 @@ proof fn write_changes_only_its_slot(
   claim 0 <= next < log.slot_count() and now.slots[next] == log.format.content(bytes)
   claim bits.covers(bytes, steps.bytes) and (bytes == steps.bytes) == (after == written)
 
-  next_slot_has_room(log.ring(before))
   slot_after_write(log, before, entry, steps, next)
-  slot_is_between(log, written, after, erased, next)
   slot_is_in_ring(log, after, next)
-  slot_is_in_ring(log, written, next)
   only_the_slot_can_differ(log, before, steps, after)
 }
 
