@@ -20,8 +20,9 @@ try_example() {
   [ "$(stet run src/main.stet)" = "$(printf "$2")" ]
 }
 
-try_example 1 'whole\n123456\ntorn\nblank'
-try_example 2 'full every_tear\nfull every_tear\nmodular up_to(11)\nno code fits' '
+try_example 1 '[3, 4, 5, 6, 7, 8]\n8'
+try_example 2 'whole\n123456\ntorn\nblank'
+try_example 3 'full every_tear\nfull every_tear\nmodular up_to(11)\nno code fits' '
 pub fn follow_the_advice(data_bits: DataBits, spare_bits: Size) -> Layout? {
   spec count_fits = data_bits < 1 << min(spare_bits, 62)
   claim (result is none) == (spare_bits == 0)
@@ -39,4 +40,3 @@ pub fn follow_the_advice(data_bits: DataBits, spare_bits: Size) -> Layout? {
 
   layout_in_place(data_bits, spare_bits)
 }'
-try_example 3 '[3, 4, 5, 6, 7, 8]\n8'

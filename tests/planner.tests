@@ -50,7 +50,7 @@ test "a write that's cut between bytes is torn, though only three missed bits we
 }
 
 // The README warns of this.
-test "a modular record can decode as wrong data under a plan that's now balanced" {
+test "a modular record can decode as wrong data under a plan that's balanced" {
   record = Layout.modular(28, 3).encode([0x12, 0x34, 0x7f, 0x03])
   expect record == [0x12, 0x34, 0x7f, 0xe3]
   expect plan(28, 3, :up_to(3)).decode(record) == [0xe0, 0xf2, 0x06, 0x04]
