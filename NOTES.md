@@ -14,7 +14,7 @@ For a circular log whose memory began all blank, and that only the log has chang
 8. The entries are always an unbroken run of the most recent ones that were completely written, in order, and never one that nobody wrote.
 9. The log never has me write over a slot that isn't blank.
 10. If the fob was never pulled away, the log gives every entry that's still in its memory, oldest first.
-11. No entry leaves the log until its sector is the next to be erased, and the latest entry's sector has no slot left. Even then it stays until it's erased, unless a later slot of its sector is blank or unreadable, whatever damaged that slot. No call lists such an entry, since a history with a hole (rule 8) would mislead the support desk more than a shorter one.
+11. No entry leaves the log until its sector is the next to be erased, and the latest entry's sector has no slot left. Even then it stays until it's erased, unless a later slot of its sector is blank or unreadable, whatever damaged that slot. No call lists an entry that's hidden in that way, since a history with a hole (rule 8) would mislead the support desk more than a shorter one.
 12. The memory is never refused, however often the fob was pulled away.
 
 For a circular log in any memory:

@@ -252,7 +252,7 @@ fn CircularLog.find_lap_end(self, memory: [u8], edit scratch: [u8]) -> LapEnd? {
   LapEnd { latest: try latest, change: none }
 }
 
-// The log only changes its lap between sectors, and only once.
+// Whether the log couldn't have left this change of lap, as it makes just one, between sectors.
 fn CircularLog.is_foreign_change(
   self,
   memory: [u8],
@@ -278,7 +278,7 @@ fn CircularLog.has_lap_after(self, memory: [u8], slot: Size, lap: Lap, edit scra
   false
 }
 
-// The slot that the entries are listed from, which is in the sector after the latest entry's.
+// The slot that the entries are listed from. The oldest are in the sector after the latest entry's.
 fn CircularLog.oldest_slot(self, memory: [u8], latest: Size, edit scratch: [u8]) -> Size {
   require memory.size == @memory_size(), latest < @slot_count(), scratch.size == @slot_size()
   proved require @ring(memory).latest() == latest
